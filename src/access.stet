@@ -1,19 +1,24 @@
 // Who is calling, and which rows they may reach. A statement takes each table from one of these
 // functions.
 
-import keys
 import sql { Everyone }
 import server/auth
-import server/http { SignedIn }
+import server/http
+import server/members_sql
 import server/row_ids
 import server/tables
 
-pub fn sign_in(request: http.SignInRequest, admin_token: keys.Key) -> auth.SignIn<Text> {
-  proof = auth.verify_key("ADMIN_TOKEN", request.bearer(), admin_token) catch e {
-    return auth.key_unavailable(e)
-  }
+// ## Callers
+// Every account is a planner's. An admin is a planner who also manages the accounts.
 
-  auth.by_proof_lookup(proof, _ => :found("admin", 0))
+pub type Planner = http.SignedIn<Text>
+pub type Admin = http.Staff<Text>
+
+pub const admin_role = 1
+pub const accounts: members_sql.Accounts = members_sql.Accounts {}
+
+pub fn sign_in(request: http.SignInRequest) -> auth.SignIn<Text> {
+  members_sql.identify_caller(request, accounts)
 }
 
 // ## Tables
@@ -31,4 +36,4 @@ pub Voyages is row_ids.Table {
   fn column() -> row_ids.Column { Voyages.whole().ids_in("id") }
 }
 
-pub fn voyages_for_planner(_: SignedIn<Text>) -> sql.Writable<Voyages, Everyone> { Voyages.rows() }
+pub fn voyages_for_planner(_: Planner) -> sql.Writable<Voyages, Everyone> { Voyages.rows() }

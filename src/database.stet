@@ -1,6 +1,8 @@
 // The tables.
 import server/db
 import server/idempotency_sql
+import server/members_sql
+import server/session_sql
 
 pub type Migrations {}
 
@@ -12,6 +14,8 @@ pub Migrations is db.Schema {
     // copy this project to begin a new app.
     db.app_id("1138aa8d41634d9a"),
     idempotency_sql.create_table,
+    members_sql.create_table,
+    session_sql.create_table,
     db.step(
       "create_voyage",
       """

@@ -3,10 +3,10 @@ import error
 import json { Json }
 import sql { Row }
 import server/db { Tx }
-import server/http { Created, SignedIn }
+import server/http { Created }
 import server/row_ids { Id }
 import server/verbs { Verbs }
-import ./access { Voyages }
+import ./access { Planner, Voyages }
 import ./names { Label, RouteName }
 
 pub fn add_routes(edit router: http.Router<Text>) { router.change("POST /voyages", add_voyage) }
@@ -15,7 +15,7 @@ pub data Voyage is Json, Row { id: Id<Voyages>, name: Text, route: Text, is_open
 
 data NewVoyage is Json { name: Label, route: RouteName }
 
-fn add_voyage(planner: SignedIn<Text>, edit tx: Tx, new: NewVoyage) -> Created<Voyage> {
+fn add_voyage(planner: Planner, edit tx: Tx, new: NewVoyage) -> Created<Voyage> {
   added = tx.execute_one<Voyage>("""
     insert into {access.voyages_for_planner(planner)} (name, route)
     values ({new.name}, {new.route})

@@ -1,0 +1,28 @@
+// Steps that the scenes share. A scene runs the real server beside an empty database, on a
+// simulated network and clock.
+import json
+import server/db { Schema }
+import server/scenarios { Reply, TestClient, anonymous, as_user }
+import server/test_db
+import ./database
+import ./main
+
+pub fn with_server(scene: fn()) {
+  settings: [Str] = ["ADMIN_NAME=admin", "ADMIN_PASSWORD={password_of("admin")}"]
+  test_db.run(main.main, database.Migrations.steps, settings: settings, scene)
+}
+
+pub fn password_of(name: Str) -> Text { "the password of {name}" }
+
+pub fn login_body(name: Str) -> Text {
+  json.object().put("name", name).put("password", password_of(name)).finish()
+}
+
+pub fn logged_in(name: Str) -> TestClient {
+  as_user(name).with_login(anonymous().post("/login", login_body(name)))
+}
+
+pub fn new_planner(name: Str) -> TestClient {
+  expect logged_in("admin").post("/planners", login_body(name)).status() == 201
+  logged_in(name)
+}
