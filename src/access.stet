@@ -2,6 +2,7 @@
 // functions.
 
 import sql { Everyone }
+import server/api_keys_sql
 import server/auth
 import server/http
 import server/members_sql
@@ -17,8 +18,11 @@ pub type Admin = http.Staff<Text>
 pub const admin_role = 1
 pub const accounts: members_sql.Accounts = members_sql.Accounts {}
 
+// A feed's key only works on routes that list its kind, and a planner's session on all the others.
 pub fn sign_in(request: http.SignInRequest) -> auth.SignIn<Text> {
-  members_sql.identify_caller(request, accounts)
+  by_session = members_sql.identify_caller(request, accounts)
+  if by_session is :known(_) | :down | :failed(_) { return by_session }
+  api_keys_sql.by_api_key(request.bearer(), members_sql.account_of)
 }
 
 // ## Tables

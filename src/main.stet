@@ -13,10 +13,12 @@ import server/session_sql
 import ./access
 import ./accounts
 import ./database
+import ./feed_keys
 import ./voyages
 
 fn add_routes(edit router: http.Router<Text>) {
   accounts.add_routes(edit router)
+  feed_keys.add_routes(edit router)
   voyages.add_routes(edit router)
   router.health("/healthz", () => true)
 }

@@ -26,3 +26,12 @@ pub fn new_planner(name: Str) -> TestClient {
   expect logged_in("admin").post("/planners", login_body(name)).status() == 201
   logged_in(name)
 }
+
+pub fn key_body(name: Str) -> Text {
+  json.object().put("label", "shore office").put("password", password_of(name)).finish()
+}
+
+pub fn new_feed() -> TestClient {
+  key = logged_in("admin").post("/feed-keys", key_body("admin")).text_at("key")
+  as_user("feed").with_header("authorization", "Bearer {key}")
+}
