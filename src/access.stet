@@ -4,6 +4,7 @@
 import sql { Everyone }
 import server/api_keys_sql
 import server/auth
+import server/db { Tx }
 import server/http
 import server/members_sql
 import server/row_ids
@@ -14,6 +15,15 @@ import server/tables
 
 pub type Planner = http.SignedIn<Text>
 pub type Admin = http.Staff<Text>
+
+// The shore office's feed, signed in by one of its keys.
+pub check Feed {}
+
+// Revoking the key waits for `tx` to end, so nothing that it saves can commit afterward.
+pub fn admit_feed(edit tx: Tx, caller: http.SignedIn<Text>) -> Feed {
+  _ = api_keys_sql.lock_device(edit tx, caller)
+  Feed {}
+}
 
 pub const admin_role = 1
 pub const accounts: members_sql.Accounts = members_sql.Accounts {}
@@ -41,3 +51,9 @@ pub Voyages is row_ids.Table {
 }
 
 pub fn voyages_for_planner(_: Planner) -> sql.Writable<Voyages, Everyone> { Voyages.rows() }
+
+pub type Forecasts {}
+Forecasts is tables.Shared { name = "forecast" }
+
+pub fn forecasts() -> sql.Rows<Forecasts> { Forecasts.rows().read_only() }
+pub fn forecasts_for_feed(_: Feed) -> sql.Writable<Forecasts, Everyone> { Forecasts.rows() }

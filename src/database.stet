@@ -1,6 +1,7 @@
 // The tables.
 import server/api_keys_sql
 import server/db
+import server/db_rules
 import server/idempotency_sql
 import server/members_sql
 import server/session_sql
@@ -29,5 +30,18 @@ pub Migrations is db.Schema {
         create unique index open_voyage_by_name on voyage (name) where is_open
         """,
     ),
+    db.step(
+      "create_forecast",
+      """
+        create table forecast (
+          id bigserial primary key,
+          route text not null,
+          version bigint not null,
+          points jsonb not null,
+          received_at timestamptz not null default now(),
+          unique (route, version))
+        """,
+    ),
+    db_rules.on_update("forecast_is_final", "forecast", "false"),
   ]
 }

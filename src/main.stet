@@ -14,11 +14,13 @@ import ./access
 import ./accounts
 import ./database
 import ./feed_keys
+import ./forecasts
 import ./voyages
 
 fn add_routes(edit router: http.Router<Text>) {
   accounts.add_routes(edit router)
   feed_keys.add_routes(edit router)
+  forecasts.add_routes(edit router)
   voyages.add_routes(edit router)
   router.health("/healthz", () => true)
 }

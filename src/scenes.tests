@@ -35,3 +35,26 @@ pub fn new_feed() -> TestClient {
   key = logged_in("admin").post("/feed-keys", key_body("admin")).text_at("key")
   as_user("feed").with_header("authorization", "Bearer {key}")
 }
+
+pub fn point_json(waypoint: Str, height_m: F64) -> Text {
+  json.object()
+    .put("waypoint", waypoint)
+    .put("wave_height_m", height_m)
+    .put("wave_period_s", 12)
+    .put("wave_heading_deg", 90)
+    .finish()
+}
+
+// A forecast of a beam sea at one waypoint.
+pub fn forecast_json(version: Int, height_m: F64, route: Str = "pacific") -> Text {
+  "\{\"route\":\"{route}\",\"version\":{version},\"points\":[{point_json("dateline", height_m)}]}"
+}
+
+pub fn post_forecast(
+  feed: TestClient,
+  version: Int,
+  height_m: F64,
+  route: Str = "pacific",
+) -> Reply {
+  feed.post("/forecasts", forecast_json(version, height_m, route))
+}

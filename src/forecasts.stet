@@ -1,0 +1,56 @@
+// The shore feed posts each version of a route's forecast, and numbers the versions itself.
+import error
+import json { AsText, Json }
+import server/db { Tx }
+import server/http { Response, SignedIn }
+import server/row
+import server/verbs { Verbs }
+import ./access
+import ./names { RouteName }
+import ./sea { Points }
+
+pub fn add_routes(edit router: http.Router<Text>) {
+  router.with(http.Options { caller_kinds: ["device"], max_body: 1 << 20 }, group => {
+    // The route and the version already tell a repeat, however late it comes.
+    group.change("POST /forecasts", post_forecast, key: :ignored)
+  })
+}
+
+// The largest is the last whole number that any JSON reader keeps exact.
+type Version = Int where 1 <= it < 1 << 53
+
+data NewForecast is Json { route: RouteName, version: Version, points: Points }
+
+// `newest_version` tells the feed when what it sent was already out of date.
+data Receipt is Json { version: Int, newest_version: Int }
+
+fn post_forecast(caller: SignedIn<Text>, edit tx: Tx, new: NewForecast) -> Response {
+  forecasts = access.forecasts_for_feed(access.admit_feed(edit tx, caller))
+  added_id = tx.execute_one<Int>("""
+    insert into {forecasts} (route, version, points)
+    values ({new.route}, {new.version}, {AsText(new.points)})
+    on conflict (route, version) do nothing returning id
+    """)
+
+  if added_id is none { check_is_repeat(edit tx, new) }
+
+  newest_version = row.required(tx.one<Int>("""
+    select version from {forecasts} where route = {new.route} order by version desc limit 1
+    """))
+
+  status: u16 = if added_id is none { 200 } else { 201 }
+  http.json(status, json.encode(Receipt { version: new.version, newest_version }))
+}
+
+fn check_is_repeat(edit tx: Tx, new: NewForecast) {
+  stored = row.required(tx.one<AsText<Points>>("""
+    select points from {access.forecasts()} where route = {new.route} and version = {new.version}
+    """))
+
+  if stored.value != new.points {
+    fail error.conflict(
+      "That version was already posted, with other points.",
+      code: "version_taken",
+    )
+  }
+}
