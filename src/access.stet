@@ -50,7 +50,14 @@ pub Voyages is row_ids.Table {
   fn column() -> row_ids.Column { Voyages.whole().ids_in("id") }
 }
 
+pub fn voyages() -> sql.Rows<Voyages> { Voyages.rows().read_only() }
 pub fn voyages_for_planner(_: Planner) -> sql.Writable<Voyages, Everyone> { Voyages.rows() }
+
+pub type Stows {}
+Stows is tables.Shared { name = "stow" }
+
+pub fn stows() -> sql.Rows<Stows> { Stows.rows().read_only() }
+pub fn stows_for_planner(_: Planner) -> sql.Writable<Stows, Everyone> { Stows.rows() }
 
 pub type Forecasts {}
 Forecasts is tables.Shared { name = "forecast" }

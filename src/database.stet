@@ -43,5 +43,20 @@ pub Migrations is db.Schema {
         """,
     ),
     db_rules.on_update("forecast_is_final", "forecast", "false"),
+    db.step(
+      "create_stow",
+      """
+        create table stow (
+          id bigserial primary key,
+          voyage_id bigint not null references voyage,
+          revision bigint not null,
+          plan jsonb not null,
+          unique (voyage_id, revision));
+        alter table voyage
+          add column revision bigint,
+          add foreign key (id, revision) references stow (voyage_id, revision)
+        """,
+    ),
+    db_rules.on_update("stow_is_final", "stow", "false"),
   ]
 }

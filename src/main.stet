@@ -15,12 +15,14 @@ import ./accounts
 import ./database
 import ./feed_keys
 import ./forecasts
+import ./stows
 import ./voyages
 
 fn add_routes(edit router: http.Router<Text>) {
   accounts.add_routes(edit router)
   feed_keys.add_routes(edit router)
   forecasts.add_routes(edit router)
+  stows.add_routes(edit router)
   voyages.add_routes(edit router)
   router.health("/healthz", () => true)
 }

@@ -6,6 +6,7 @@ import server/scenarios { Reply, TestClient, anonymous, as_user }
 import server/test_db
 import ./database
 import ./main
+import ./plan { Plan }
 
 pub fn with_server(scene: fn()) {
   settings: [Str] = ["ADMIN_NAME=admin", "ADMIN_PASSWORD={password_of("admin")}"]
@@ -57,4 +58,14 @@ pub fn post_forecast(
   route: Str = "pacific",
 ) -> Reply {
   feed.post("/forecasts", forecast_json(version, height_m, route))
+}
+
+// Returns the voyage's path.
+pub fn new_voyage(planner: TestClient, name: Str, route: Str = "pacific") -> Text {
+  body = json.object().put("name", name).put("route", route).finish()
+  "/voyages/{planner.post("/voyages", body).int_at("id")}"
+}
+
+pub fn put_stow(planner: TestClient, voyage: Str, revision: Int, stow: Plan) -> Reply {
+  planner.put("{voyage}/stows/{revision}", json.encode(stow))
 }

@@ -11,7 +11,19 @@ import ./names { Label, RouteName }
 
 pub fn add_routes(edit router: http.Router<Text>) { router.change("POST /voyages", add_voyage) }
 
-pub data Voyage is Json, Row { id: Id<Voyages>, name: Text, route: Text, is_open: Bool }
+// `revision` is that of its latest stow, if it has one.
+pub data Voyage { id: Id<Voyages>, name: Text, route: Text, is_open: Bool, revision: Int? }
+pub Voyage is Json { writes_null = true }
+pub Voyage is Row
+
+// Fails with 404 if there's no such voyage.
+pub fn get(edit tx: Tx, id: Int) -> Voyage { error.found(tx.find<Voyage>(access.voyages(), id)) }
+
+pub fn set_revision(edit tx: Tx, planner: Planner, id: Int, revision: Int) {
+  tx.must_change(
+    "update {access.voyages_for_planner(planner)} set revision = {revision} where id = {id}"
+  )
+}
 
 data NewVoyage is Json { name: Label, route: RouteName }
 

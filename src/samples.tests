@@ -1,0 +1,33 @@
+// A ship, stacks and plans for the tests to start from.
+import ./plan { Bay, BoxWeight, Container, Lashing, Limits, Plan, RowNumber, Ship, Stack, Tier }
+
+pub const ship: Ship = Ship { length_m: 330.0, beam_m: 48.0, gm_m: 2.5, speed_knots: 18.0 }
+
+pub const limits: Limits = Limits { weight_kg: 150_000, racking_kn: 150, corner_post_kn: 848 }
+
+pub fn lashing(tier: Tier) -> Lashing {
+  Lashing { tier, angle_deg: 45.0, stiffness_kn_per_mm: 14.0, limit_kn: 245 }
+}
+
+// The weights go from the bottom up.
+pub fn stack(row: RowNumber, weights_kg: [BoxWeight], take lashings: List<Lashing> = []) -> Stack {
+  boxes = List.filled_by(weights_kg.size, at => Container {
+    tier: at + 1,
+    weight_kg: weights_kg[at],
+    height_m: 2.6,
+  })
+
+  Stack { row, starboard_m: 10.0, base_m: 18.0, limits, boxes, lashings }
+}
+
+pub fn plan_of(take stacks: List<Stack>) -> Plan {
+  Plan { ship, bays: [Bay { number: 14, forward_m: 100.0, stacks }] }
+}
+
+// Row 1 is light, and holds in any sea that the tests forecast. Row 2 only holds in a moderate one.
+pub fn two_stacks() -> Plan {
+  plan_of([
+    stack(1, [8_000, 4_000]),
+    stack(2, [30_000, 28_000, 26_000, 24_000, 22_000], [lashing(1)]),
+  ])
+}
