@@ -1,5 +1,6 @@
-// A ship, stacks and plans for the tests to start from.
+// A ship, stacks, plans and seas for the tests to start from.
 import ./plan { Bay, BoxWeight, Container, Lashing, Limits, Plan, RowNumber, Ship, Stack, Tier }
+import ./sea { Heading, Point, WaveHeight, WavePeriod }
 
 pub const ship: Ship = Ship { length_m: 330.0, beam_m: 48.0, gm_m: 2.5, speed_knots: 18.0 }
 
@@ -30,4 +31,17 @@ pub fn two_stacks() -> Plan {
     stack(1, [8_000, 4_000]),
     stack(2, [30_000, 28_000, 26_000, 24_000, 22_000], [lashing(1)]),
   ])
+}
+
+pub fn point(height_m: WaveHeight, period_s: WavePeriod, heading_deg: Heading) -> Point {
+  Point {
+    waypoint: "dateline",
+    wave_height_m: height_m,
+    wave_period_s: period_s,
+    wave_heading_deg: heading_deg,
+  }
+}
+
+pub fn is_near(found: F64, expected: F64) -> Bool {
+  (found - expected).abs() <= 1e-6 * (1.0 + expected.abs())
 }
