@@ -45,3 +45,25 @@ pub fn point(height_m: WaveHeight, period_s: WavePeriod, heading_deg: Heading) -
 pub fn is_near(found: F64, expected: F64) -> Bool {
   (found - expected).abs() <= 1e-6 * (1.0 + expected.abs())
 }
+
+// Makes a valid stack from generated parts, which seldom fit together by chance.
+pub fn fitted_stack(row: RowNumber, parts: StackParts) -> Stack {
+  boxes = parts.boxes.first_items(15)
+  Stack {
+    row,
+    starboard_m: parts.starboard_m,
+    base_m: parts.base_m,
+    limits: parts.limits,
+    boxes: List.filled_by(boxes.size, at => Container { ..boxes[at], tier: at + 1 }),
+    lashings: parts.lashings.first_items(if boxes.is_empty() { 0 } else { 8 })
+      .map(rods => { Lashing { ..rods, tier: (rods.tier - 1) % boxes.size + 1 } }),
+  }
+}
+
+pub data StackParts {
+  starboard_m: plan.Starboard,
+  base_m: plan.Elevation,
+  limits: Limits,
+  boxes: List<Container>,
+  lashings: List<Lashing>,
+}

@@ -1,0 +1,84 @@
+import ./motion { Swing }
+import ./plan { Container, Ship }
+import ./sea
+import ./samples { StackParts, fitted_stack, is_near, lashing, stack }
+
+// Every box feels gravity and this much more, wherever it is.
+fn steady(along: F64, across: F64) -> Motion {
+  still = Swing { angle: 0.0, acceleration: 0.0 }
+  Motion { roll: still, pitch: still, drift: Vec3 { x: along, y: across, z: 0.0 } }
+}
+
+test "an empty stack has no forces" {
+  nothing = Largest { kn: 0, tier: 0 }
+  expect in_stack(0.0, stack(1, []), steady(1.0, 4.0))
+    == Forces { racking: nothing, corner_post: nothing, lashings_kn: [] }
+}
+
+test "at rest, each post carries a quarter of the weight" {
+  found = in_stack(0.0, stack(1, [20_000, 10_000], [lashing(1)]), steady(0.0, 0.0))
+  expect found.corner_post == Largest { kn: 74, tier: 1 }  // 30 × 9.81 / 4 is 73.6
+  expect found.racking.kn == 0 and found.lashings_kn == [0]
+}
+
+// The boxes push with 82 and 41 kN, at 1.3 and 3.9 m. That's 266.5 kNm, which two ends share.
+test "a stack with no lashings, worked by hand" {
+  across = in_stack(0.0, stack(1, [20_000, 10_000]), steady(0.0, 4.1))
+  expect across.racking == Largest { kn: 41, tier: 1 }       // 82 / 4 + 41 / 2
+  expect across.corner_post == Largest { kn: 133, tier: 1 }  // 73.6 + 133.25 / 2.26
+
+  along = in_stack(0.0, stack(1, [20_000, 10_000]), steady(4.1, 0.0))
+  expect along.racking == Largest { kn: 41, tier: 1 }
+  expect along.corner_post == Largest { kn: 97, tier: 1 }  // 73.6 + 133.25 / 5.85
+}
+
+// 41 kN reaches the top of tier 1, where the rod holds with 7 kN/mm beside the frame's own.
+test "a lashing shares the load by stiffness, worked by hand" {
+  found = in_stack(0.0, stack(1, [20_000, 10_000], [lashing(1)]), steady(0.0, 4.1))
+  expect found.lashings_kn == [38]                     // 41 × 7 / (7 + 3.7) / cos 45°
+  expect found.racking == Largest { kn: 29, tier: 1 }  // 41 × 15.7 / (7 + 15.7)
+  expect found.corner_post.kn == 131                   // 73.6 + (28.4 + 10.25) × 2.6 / 2.26 + 12.6
+}
+
+test "above a stiff lashing, the next tier racks most" {
+  rigid = Lashing { ..lashing(1), stiffness_kn_per_mm: 1000.0 }
+  found = in_stack(0.0, stack(1, [20_000, 10_000], [rigid]), steady(0.0, 4.1))
+  expect found.racking == Largest { kn: 11, tier: 2 }  // 41 / 4
+}
+
+test "a higher box swings further" {
+  rolling = Motion { ..steady(0.0, 0.0), roll: Swing { angle: 0.0, acceleration: 0.1 } }
+  loads = box_loads(0.0, stack(1, [10_000, 10_000]), rolling)
+  expect is_near(loads[0].y, 19.3) and is_near(loads[1].y, 21.9)
+}
+
+// The springs have only one position in which this holds, so it checks all of `sway`.
+test "the forces on each level balance" (parts: StackParts, ship: Ship, point: sea.Point) {
+  tower = fitted_stack(1, parts)
+  loads = box_loads(50.0, tower, motion.in_sea(ship, point))
+  for frame in [door_end_stiffness, closed_end_stiffness] {
+    (moved, tensions) = (sway(tower, loads, frame), at_one_end(tower, loads, frame).lashings)
+    for at, load in loads {
+      var held = frame * (moved[at + 1] - moved[at])
+      for rod, rods in tower.lashings {
+        if rods.tier > at { held += tensions[rod] * rods.angle_deg.to_radians().cos() }
+      }
+
+      expect is_near(held, load.y / 4.0 + loads[at + 1..].sum(higher => higher.y) / 2.0)
+    }
+  }
+}
+
+test "the largest stack in the worst sea still has forces that are numbers" {
+  ship = Ship { length_m: 30.0, beam_m: 5.0, gm_m: each(0.05, 30.0), speed_knots: each(0.0, 50.0) }
+  tower = Stack {
+    ..stack(1, []),
+    starboard_m: -50.0,
+    base_m: 100.0,
+    boxes: List.filled_by(15, at => Container { tier: at + 1, weight_kg: 100_000, height_m: 5.0 }),
+    lashings: [lashing(15)],
+  }
+
+  point = samples.point(30.0, each(1.0, 2.7, 30.0), each(0.0, 90.0, 180.0))
+  expect in_stack(300.0, tower, motion.in_sea(ship, point)).corner_post.kn > 3_678
+}
