@@ -1,0 +1,73 @@
+import ./plan { Lashing, Limits, Ship }
+import ./samples { StackParts, fitted_stack, lashing, plan_of, point, stack, two_stacks }
+import ./sea { Point }
+
+fn check_one(tower: Stack, points: Points) -> StackReport {
+  [only] = check_stow(plan_of([tower]), points) else panic("one stack has one report")
+  copy only
+}
+
+fn gale() -> Point { Point { ..point(9.0, 12.0, 90.0), waypoint: "aleutians" } }
+
+test "a heavy stack passes in a moderate sea, and is flagged in a gale" {
+  expect check_stow(two_stacks(), [point(2.0, 12.0, 90.0)]).map(found => found.passes)
+    == [true, true]
+  expect check_stow(two_stacks(), [gale()]).map(found => found.passes) == [true, false]
+}
+
+test "a stack may weigh its limit, but not a kilogram more, even in a calm" {
+  calm: Points = [point(0.0, 10.0, 0.0)]
+  expect check_one(stack(1, [75_000, 75_000]), calm).passes
+
+  over = check_one(stack(1, [75_000, 75_001]), calm)
+  expect not over.passes and over.weight_kg == 150_001
+  expect over.breaches == [Reading { force: :weight, value: 150_001, limit: 150_000, unit: :kg }]
+}
+
+test "each force may reach its limit, and is named once it's over" {
+  tower = stack(1, [20_000, 20_000, 20_000], [lashing(1), lashing(2)])
+  found = check_one(tower, [gale()])
+  over_by = each(0, 1)
+  tight = Stack {
+    ..copy tower,
+    limits: Limits {
+      weight_kg: 60_000,
+      racking_kn: found.racking_kn - over_by,
+      corner_post_kn: found.corner_post_kn - over_by,
+    },
+    lashings: [lashing(1), Lashing { ..lashing(2), limit_kn: found.lashings_kn[1] - over_by }],
+  }
+
+  breaches = check_one(tight, [gale()]).breaches
+  expect breaches.map(breach => breach.force)
+    == if over_by == 0 { [] } else { [:racking, :corner_post, :lashing] }
+  if breaches.last() is some(rod) { expect rod.lashing == some(1) and rod.tier == some(2) }
+}
+
+test "a breach names the waypoint where it's worst, wherever that is on the route" {
+  var points: List<Point> = [
+    point(8.0, 12.0, 90.0),
+    Point { ..point(1.0, 8.0, 0.0), waypoint: "port" },
+  ]
+  points.insert(each(0..=2), gale())
+  found = check_one(two_stacks().bays[0].stacks[1], points)
+  expect found == check_one(two_stacks().bays[0].stacks[1], [gale()])
+  expect not found.passes and found.breaches.all(breach => breach.waypoint == some("aleutians"))
+}
+
+test "an empty stack passes, and an empty plan has nothing to report" {
+  expect check_one(stack(1, []), [gale()]).passes
+  expect check_stow(plan_of([]), [gale()]).is_empty()
+}
+
+test "a stack passes a route just when it passes each point" (
+  parts: StackParts,
+  ship: Ship,
+  one: Point,
+  other: Point,
+) {
+  stow = Plan { ..plan_of([fitted_stack(1, parts)]), ship }
+  (a, b) = (Point { ..one, waypoint: "a" }, Point { ..other, waypoint: "b" })
+  passes_each = check_stow(stow, [a])[0].passes and check_stow(stow, [b])[0].passes
+  expect check_stow(stow, [a, b])[0].passes == passes_each
+}
