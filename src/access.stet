@@ -64,3 +64,13 @@ Forecasts is tables.Shared { name = "forecast" }
 
 pub fn forecasts() -> sql.Rows<Forecasts> { Forecasts.rows().read_only() }
 pub fn forecasts_for_feed(_: Feed) -> sql.Writable<Forecasts, Everyone> { Forecasts.rows() }
+
+pub type Rechecks {}
+
+Rechecks is tables.Shared {
+  name = "recheck"
+  fixed = ["voyage_id", "revision", "route", "version"]
+}
+
+// package.stet lets only rechecks.stet call this.
+pub fn rechecks_to_run() -> sql.Writable<Rechecks, Everyone> { Rechecks.rows() }

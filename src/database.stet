@@ -3,6 +3,7 @@ import server/api_keys_sql
 import server/db
 import server/db_rules
 import server/idempotency_sql
+import server/jobs_sql
 import server/members_sql
 import server/session_sql
 
@@ -58,5 +59,27 @@ pub Migrations is db.Schema {
         """,
     ),
     db_rules.on_update("stow_is_final", "stow", "false"),
+    jobs_sql.create_calls_table,
+    db.step(
+      "create_recheck",
+      """
+        create table recheck (
+          id bigserial primary key,
+          voyage_id bigint not null,
+          revision bigint not null,
+          route text not null,
+          version bigint not null,
+          checked_at timestamptz,
+          flagged_count bigint,
+          stacks jsonb,
+          foreign key (voyage_id, revision) references stow (voyage_id, revision),
+          foreign key (route, version) references forecast (route, version),
+          constraint once_per_version unique (voyage_id, revision, version),
+          constraint result_is_whole check (num_nulls(checked_at, flagged_count, stacks) in (0, 3)));
+        create index due_recheck on recheck (id) where checked_at is null;
+        create index open_voyage_by_route on voyage (route) where is_open
+        """,
+    ),
+    db_rules.on_update("result_is_final", "recheck", "old.checked_at is null"),
   ]
 }

@@ -7,6 +7,7 @@ import server/row
 import server/verbs { Verbs }
 import ./access
 import ./names { RouteName }
+import ./rechecks
 import ./sea { Points }
 
 pub fn add_routes(edit router: http.Router<Text>) {
@@ -22,7 +23,7 @@ type Version = Int where 1 <= it < 1 << 53
 data NewForecast is Json { route: RouteName, version: Version, points: Points }
 
 // `newest_version` tells the feed when what it sent was already out of date.
-data Receipt is Json { version: Int, newest_version: Int }
+data Receipt is Json { version: Int, newest_version: Int, rechecks_scheduled: Int }
 
 fn post_forecast(caller: SignedIn<Text>, edit tx: Tx, new: NewForecast) -> Response {
   forecasts = access.forecasts_for_feed(access.admit_feed(edit tx, caller))
@@ -32,14 +33,20 @@ fn post_forecast(caller: SignedIn<Text>, edit tx: Tx, new: NewForecast) -> Respo
     on conflict (route, version) do nothing returning id
     """)
 
-  if added_id is none { check_is_repeat(edit tx, new) }
+  is_new = added_id is not none
+  if not is_new { check_is_repeat(edit tx, new) }
+  scheduled = if is_new {
+    rechecks.schedule_for_forecast(edit tx, new.route, new.version)
+  } else {
+    0
+  }
 
   newest_version = row.required(tx.one<Int>("""
     select version from {forecasts} where route = {new.route} order by version desc limit 1
     """))
 
-  status: u16 = if added_id is none { 200 } else { 201 }
-  http.json(status, json.encode(Receipt { version: new.version, newest_version }))
+  receipt = Receipt { version: new.version, newest_version, rechecks_scheduled: scheduled }
+  http.json(if is_new { 201 } else { 200 }, json.encode(receipt))
 }
 
 fn check_is_repeat(edit tx: Tx, new: NewForecast) {

@@ -31,8 +31,10 @@ test "a version may be sent again, but not changed" {
 test "the feed is told when its version is already out of date" {
   with_server(() => {
     feed = new_feed()
-    expect scenes.post_forecast(feed, 10, 2.0).body == `{"version":10,"newest_version":10}`
-    expect scenes.post_forecast(feed, 9, 2.0).body == `{"version":9,"newest_version":10}`
+    expect scenes.post_forecast(feed, 10, 2.0).body
+      == `{"version":10,"newest_version":10,"rechecks_scheduled":0}`
+    expect scenes.post_forecast(feed, 9, 2.0).body
+      == `{"version":9,"newest_version":10,"rechecks_scheduled":0}`
   })
 }
 

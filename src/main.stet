@@ -15,6 +15,7 @@ import ./accounts
 import ./database
 import ./feed_keys
 import ./forecasts
+import ./rechecks
 import ./stows
 import ./voyages
 
@@ -24,6 +25,7 @@ fn add_routes(edit router: http.Router<Text>) {
   forecasts.add_routes(edit router)
   stows.add_routes(edit router)
   voyages.add_routes(edit router)
+  router.background(rechecks.run)
   router.health("/healthz", () => true)
 }
 

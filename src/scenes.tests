@@ -2,7 +2,7 @@
 // simulated network and clock.
 import json
 import server/db { Schema }
-import server/scenarios { Reply, TestClient, anonymous, as_user }
+import server/scenarios { Reply, TestClient, anonymous, as_user, becomes_true }
 import server/test_db
 import ./database
 import ./main
@@ -68,4 +68,18 @@ pub fn new_voyage(planner: TestClient, name: Str, route: Str = "pacific") -> Tex
 
 pub fn put_stow(planner: TestClient, voyage: Str, revision: Int, stow: Plan) -> Reply {
   planner.put("{voyage}/stows/{revision}", json.encode(stow))
+}
+
+// Long enough for another replica to take over from one that has died.
+pub fn wait_for_rechecks() {
+  expect becomes_true(
+    2m,
+    () => test_db.rows("select 1 from recheck where checked_at is null").is_empty(),
+  )
+}
+
+// Each is "voyage/revision@version".
+pub fn stored_rechecks() -> List<Text> {
+  test_db.rows("select voyage_id || '/' || revision || '@' || version from recheck order by 1")
+    .map(cells => cells[0] else panic("none of those is null"))
 }

@@ -6,6 +6,7 @@ import server/http { Response }
 import server/verbs { Verbs }
 import ./access { Planner }
 import ./plan { Plan }
+import ./rechecks
 import ./voyages
 
 pub fn add_routes(edit router: http.Router<Text>) {
@@ -53,5 +54,6 @@ fn save_stow(planner: Planner, edit tx: Tx, voyage_id: Int, revision: Int, new: 
     values ({voyage_id}, {revision}, {AsText(new)})
     """)
   voyages.set_revision(edit tx, planner, voyage_id, revision)
+  rechecks.schedule_for_stow(edit tx, voyage.route, voyage_id, revision)
   http.empty(201)
 }

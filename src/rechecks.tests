@@ -1,0 +1,57 @@
+import tasks
+import server/scenarios
+import server/test_db
+import ./samples { two_stacks }
+import ./scenes {
+  new_feed, new_planner, new_voyage, post_forecast, put_stow, stored_rechecks, wait_for_rechecks,
+  with_server,
+}
+
+with scenarios
+
+test "a forecast has the latest stow of each voyage on its route rechecked, once" {
+  with_server(() => {
+    (ann, feed) = (new_planner("ann"), new_feed())
+    (aurora, borealis) = (new_voyage(ann, "Aurora"), new_voyage(ann, "Borealis"))
+    elsewhere = new_voyage(ann, "Corona", "suez")
+    _ = new_voyage(ann, "Not stowed yet")
+    for voyage in [aurora, borealis, elsewhere] { _ = put_stow(ann, voyage, 1, two_stacks()) }
+    _ = put_stow(ann, borealis, 2, two_stacks())
+
+    expect post_forecast(feed, 7, 9.0).int_at("rechecks_scheduled") == 2
+    expect post_forecast(feed, 7, 9.0).int_at("rechecks_scheduled") == 0
+    wait_for_rechecks()
+    expect post_forecast(feed, 7, 9.0).int_at("rechecks_scheduled") == 0
+    expect stored_rechecks() == ["1/1@7", "2/2@7"]
+    expect test_db.rows("select 1 from recheck where flagged_count = 1").size == 2
+  })
+}
+
+test "a new stow is checked under the newest forecast, once" {
+  with_server(() => {
+    (ann, feed) = (new_planner("ann"), new_feed())
+    voyage = new_voyage(ann, "Aurora")
+    for version in [9, 10, 8] { _ = post_forecast(feed, version, 2.0) }
+    _ = post_forecast(feed, 11, 2.0, "suez")
+    for revision in [1, 1, 2] { _ = put_stow(ann, voyage, revision, two_stacks()) }
+    wait_for_rechecks()
+    expect stored_rechecks() == ["1/1@10", "1/2@10"]
+  })
+}
+
+test "a stow and a forecast that arrive together still meet, once" {
+  with_server(() => {
+    (ann, feed) = (new_planner("ann"), new_feed())
+    voyage = new_voyage(ann, "Aurora")
+    statuses = simulate(only: [], () => tasks.map_index(4, i => {
+      if i % 2 == 0 {
+        put_stow(ann, voyage, 1, two_stacks()).status()
+      } else {
+        post_forecast(feed, 1, 2.0).status()
+      }
+    }))
+
+    expect statuses.sorted() == [200, 201, 201, 204]
+    expect stored_rechecks() == ["1/1@1"]
+  })
+}
