@@ -72,5 +72,7 @@ Rechecks is tables.Shared {
   fixed = ["voyage_id", "revision", "route", "version"]
 }
 
+pub fn rechecks() -> sql.Rows<Rechecks> { Rechecks.rows().read_only() }
+
 // package.stet lets only rechecks.stet call this.
 pub fn rechecks_to_run() -> sql.Writable<Rechecks, Everyone> { Rechecks.rows() }

@@ -16,6 +16,7 @@ import ./database
 import ./feed_keys
 import ./forecasts
 import ./rechecks
+import ./results
 import ./stows
 import ./voyages
 
@@ -23,6 +24,7 @@ fn add_routes(edit router: http.Router<Text>) {
   accounts.add_routes(edit router)
   feed_keys.add_routes(edit router)
   forecasts.add_routes(edit router)
+  results.add_routes(edit router)
   stows.add_routes(edit router)
   voyages.add_routes(edit router)
   router.background(rechecks.run)

@@ -1,0 +1,141 @@
+// What planners see of the rechecks. Every result is kept, and none is marked as the current one.
+// That's chosen by its version when it's read, so the order that rechecks end in can't matter.
+import error
+import format
+import json { AsText, Json }
+import sql { Row }
+import server/db { Page, Tx }
+import server/http
+import server/owned
+import server/verbs { Verbs }
+import ./access { Planner }
+import ./report { StackReport }
+import ./sea { Points }
+import ./standing { Standing }
+import ./voyages { Voyage }
+
+pub fn add_routes(edit router: http.Router<Text>) {
+  router.query("GET /voyages", list_voyages)
+  router.query("GET /voyages/:id/flags", show_flags)
+  router.query("GET /voyages/:id/rechecks", list_rechecks)
+  router.query("GET /rechecks/:id", show_recheck)
+}
+
+type Paging = owned.Wanted<100>
+
+// ## Where each voyage stands
+
+data Progress is Row {
+  voyage: Voyage,
+  newest_version: Int?,
+  recheck_id: Int?,
+  checked_version: Int?,
+  flagged_count: Int?,
+}
+
+// An earlier stow's results are left out, since they say nothing about the boxes now on board.
+fn progress() -> sql.Rows<Progress> {
+  """
+    select voyage.*, latest.id as recheck_id, latest.version as checked_version,
+      latest.flagged_count,
+      (select max(version) from {access.forecasts()} where forecast.route = voyage.route)
+        as newest_version
+    from {access.voyages()} left join lateral (
+      select id, version, flagged_count from {access.rechecks()}
+      where recheck.voyage_id = voyage.id and recheck.revision = voyage.revision
+        and checked_at is not null
+      order by version desc limit 1) latest on true
+    """
+}
+
+data Status { voyage: Voyage, standing: Standing, newest_version: Int? }
+Status is Json { writes_null = true }
+
+fn Progress.status(self) -> Status {
+  facts = standing.Facts {
+    is_open: @voyage.is_open,
+    has_stow: @voyage.revision is not none,
+    newest_version: @newest_version,
+    latest: @latest(),
+  }
+
+  Status { voyage: @voyage, standing: standing.of(facts), newest_version: @newest_version }
+}
+
+fn Progress.latest(self) -> standing.Latest? {
+  standing.Latest { version: try @checked_version, flagged_count: try @flagged_count }
+}
+
+fn list_voyages(_: Planner, edit tx: Tx, paging: Paging) -> Page<Status> {
+  page = tx.page<Progress>(progress(), "id desc", paging.page())
+  Page { items: page.items.map(found => found.status()), next: page.next }
+}
+
+// With no result, `flags` is null, since an empty list would look like a pass.
+data VoyageFlags { status: format.Flat<Status>, flags: Outcome? }
+VoyageFlags is Json { writes_null = true }
+
+fn show_flags(_: Planner, edit tx: Tx, id: Int) -> VoyageFlags {
+  found = error.found(tx.find<Progress>(progress(), id))
+  status = format.Flat(found.status())
+  var flags = outcome_of(edit tx, found.recheck_id else return VoyageFlags { status, flags: none })
+  if edit flags.stacks is some(stacks) { stacks.retain(stack => not stack.passes) }
+  VoyageFlags { status, flags }
+}
+
+// ## Rechecks
+
+// The last two are null until it has run.
+data Recheck {
+  id: Int,
+  voyage_id: Int,
+  revision: Int,
+  route: Text,
+  version: Int,
+  checked_at: Moment?,
+  flagged_count: Int?,
+}
+
+Recheck is Json { writes_null = true }
+Recheck is Row
+
+fn list_rechecks(_: Planner, edit tx: Tx, id: Int, paging: Paging) -> Page<Recheck> {
+  _ = voyages.get(edit tx, id)
+  tx.page<Recheck>(
+    access.rechecks().where("voyage_id = {id}"),
+    "revision desc, version desc",
+    paging.page(),
+  )
+}
+
+data Forecast is Json { route: Text, version: Int, received_at: Moment, points: Points }
+
+data Outcome { recheck: Recheck, forecast: Forecast, stacks: List<StackReport>? }
+Outcome is Json { writes_null = true }
+
+data StoredOutcome is Row {
+  recheck: Recheck,
+  received_at: Moment,
+  points: AsText<Points>,
+  stacks: AsText<List<StackReport>>?,
+}
+
+// Fails with 404 if there's no such recheck.
+fn outcome_of(edit tx: Tx, recheck_id: Int) -> Outcome {
+  StoredOutcome { recheck, received_at, points, stacks } = error.found(tx.one<StoredOutcome>("""
+    select recheck.*, received_at, points
+    from {access.rechecks()} join {access.forecasts()} using (route, version)
+    where recheck.id = {recheck_id}
+    """))
+
+  forecast = Forecast {
+    route: recheck.route,
+    version: recheck.version,
+    received_at,
+    points: points.value,
+  }
+
+  Outcome { recheck, forecast, stacks: stacks?.value }
+}
+
+fn show_recheck(_: Planner, edit tx: Tx, id: Int) -> Outcome { outcome_of(edit tx, id) }
