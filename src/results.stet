@@ -66,8 +66,12 @@ fn Progress.latest(self) -> standing.Latest? {
   standing.Latest { version: try @checked_version, flagged_count: try @flagged_count }
 }
 
-fn list_voyages(_: Planner, edit tx: Tx, paging: Paging) -> Page<Status> {
-  page = tx.page<Progress>(progress(), "id desc", paging.page())
+data Filter is http.Query { is_open: Bool? = none }
+
+fn list_voyages(_: Planner, edit tx: Tx, filter: Filter, paging: Paging) -> Page<Status> {
+  var rows = progress()
+  if filter.is_open is some(is_open) { rows = rows.where("is_open = {is_open}") }
+  page = tx.page<Progress>(rows, "id desc", paging.page())
   Page { items: page.items.map(found => found.status()), next: page.next }
 }
 

@@ -9,7 +9,10 @@ import server/verbs { Verbs }
 import ./access { Planner, Voyages }
 import ./names { Label, RouteName }
 
-pub fn add_routes(edit router: http.Router<Text>) { router.change("POST /voyages", add_voyage) }
+pub fn add_routes(edit router: http.Router<Text>) {
+  router.change("POST /voyages", add_voyage)
+  router.change("POST /voyages/:id/close", close_voyage)
+}
 
 // `revision` is that of its latest stow, if it has one.
 pub data Voyage { id: Id<Voyages>, name: Text, route: Text, is_open: Bool, revision: Int? }
@@ -35,4 +38,9 @@ fn add_voyage(planner: Planner, edit tx: Tx, new: NewVoyage) -> Created<Voyage> 
     """)
 
   Created(added else fail error.conflict("An open voyage has that name.", code: "name_taken"))
+}
+
+// Later forecasts pass it by. Its stows and results stay, and rechecks that are due still run.
+fn close_voyage(planner: Planner, edit tx: Tx, id: Int) {
+  tx.must_change("update {access.voyages_for_planner(planner)} set is_open = false where id = {id}")
 }

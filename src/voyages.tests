@@ -1,5 +1,8 @@
 import server/scenarios { anonymous }
-import ./scenes { new_planner, with_server }
+import ./samples { two_stacks }
+import ./scenes {
+  new_feed, new_planner, new_voyage, post_forecast, put_stow, wait_for_rechecks, with_server,
+}
 
 with scenarios
 
@@ -11,5 +14,37 @@ test "a voyage needs a name of its own and a route in lower case" {
     expect ann.post("/voyages", voyage).status() == 409
     expect ann.post("/voyages", `{"name":"Borealis 3E","route":"Suez"}`).status() == 400
     expect ann.post("/voyages", `{"name":" ","route":"suez"}`).status() == 400
+  })
+}
+
+test "a closed voyage keeps its results, and gets no more stows or rechecks" {
+  with_server(() => {
+    (ann, feed) = (new_planner("ann"), new_feed())
+    voyage = new_voyage(ann, "Aurora")
+    _ = put_stow(ann, voyage, 1, two_stacks())
+    _ = post_forecast(feed, 1, 9.0)
+    for _ in 0..2 { expect ann.post("{voyage}/close", "").status() == 204 }
+    expect ann.post("/voyages/99/close", "").status() == 404
+
+    expect post_forecast(feed, 2, 1.0).int_at("rechecks_scheduled") == 0
+    expect put_stow(ann, voyage, 2, two_stacks()).status() == 409
+    wait_for_rechecks()
+    seen = ann.get("{voyage}/flags")
+    expect seen.text_at("standing") == "closed" and seen.int_at("flags.forecast.version") == 1
+  })
+}
+
+test "a closed voyage's name is free again, and the list can leave it out" {
+  with_server(() => {
+    ann = new_planner("ann")
+    _ = ann.post("{new_voyage(ann, "Aurora")}/close", "")
+    again = new_voyage(ann, "Aurora")
+
+    first = ann.get("/voyages?limit=1")
+    expect "/voyages/{first.int_at("items.0.voyage.id")}" == again
+    expect ann.get("/voyages?after={first.text_at("next")}").text_at("items.0.standing") == "closed"
+
+    open = ann.get("/voyages?is_open=true")
+    expect open.int_at("items.size") == 1 and open.text_at("items.0.standing") == "no_stow"
   })
 }
