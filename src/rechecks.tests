@@ -1,5 +1,5 @@
 import tasks
-import server/scenarios
+import server/scenarios { kill, start, wait }
 import server/test_db
 import ./samples { two_stacks }
 import ./scenes {
@@ -53,5 +53,47 @@ test "a stow and a forecast that arrive together still meet, once" {
 
     expect statuses.sorted() == [200, 201, 201, 204]
     expect stored_rechecks() == ["1/1@1"]
+  })
+}
+
+// The database refuses to change a saved result, so one row with a result means one was saved.
+test "whatever fails, each version is rechecked once, and the newest is shown" {
+  set_time_limit(10m)
+  with_server(() => {
+    (ann, feed) = (new_planner("ann"), new_feed())
+    voyage = new_voyage(ann, "Aurora")
+    _ = put_stow(ann, voyage, 1, two_stacks())
+    heights_m = [1.0, 9.0]
+
+    simulate(() => {
+      _ = tasks.map_index(2, i => post_forecast(feed, i + 1, heights_m[i]))
+      wait(1s)
+    })
+
+    // The feed may not have heard, so it sends both again.
+    for i in 0..2 {
+      expect post_forecast(feed, i + 1, heights_m[i]).status() is 200 | 201
+    }
+
+    wait_for_rechecks()
+    expect stored_rechecks() == ["1/1@1", "1/1@2"]
+    seen = ann.get("{voyage}/flags")
+    expect seen.text_at("standing") == "flagged" and seen.int_at("flags.forecast.version") == 2
+  })
+}
+
+test "a recheck that's due when the server dies is run after it starts again" {
+  with_server(() => {
+    (ann, feed) = (new_planner("ann"), new_feed())
+    voyage = new_voyage(ann, "Aurora")
+    _ = put_stow(ann, voyage, 1, two_stacks())
+    expect post_forecast(feed, 1, 9.0).status() == 201
+    kill()
+    expect test_db.rows("select 1 from recheck where checked_at is null").size == 1
+
+    start([])
+    wait_for_rechecks()
+    expect stored_rechecks() == ["1/1@1"]
+    expect ann.get("{voyage}/flags").text_at("standing") == "flagged"
   })
 }
