@@ -16,9 +16,13 @@ import ./voyages { Voyage }
 
 pub fn add_routes(edit router: http.Router<Text>) {
   router.query("GET /voyages", list_voyages)
-  router.query("GET /voyages/:id/flags", show_flags)
   router.query("GET /voyages/:id/rechecks", list_rechecks)
-  router.query("GET /rechecks/:id", show_recheck)
+
+  // The largest result takes most of the usual 250 ms to read and write.
+  router.with(http.Options { cpu: 2s }, group => {
+    group.query("GET /voyages/:id/flags", show_flags)
+    group.query("GET /rechecks/:id", show_recheck)
+  })
 }
 
 type Paging = owned.Wanted<100>
