@@ -34,8 +34,86 @@ pub data StackReport {
 
 pub StackReport is Json { is_saved = true }
 
+// ## What makes a report true of a stack
+
+spec fn total_weight(stack: Stack) -> Int { stack.boxes.sum(box => box.weight_kg) }
+
+spec fn is_within_limits(report: StackReport, stack: Stack) -> Bool {
+  total_weight(stack) <= stack.limits.weight_kg
+    and report.racking_kn <= stack.limits.racking_kn
+    and report.corner_post_kn <= stack.limits.corner_post_kn
+    and report.lashings_kn.size == stack.lashings.size
+    and every at, lashing in stack.lashings { report.lashings_kn[at] <= lashing.limit_kn }
+}
+
+// The breach gives one of the stack's forces and that force's own limit, which it's over.
+spec fn is_real(breach: Reading, report: StackReport, stack: Stack) -> Bool {
+  breach.value > breach.limit and match breach.force {
+    :weight => breach.value == total_weight(stack) and breach.limit == stack.limits.weight_kg
+    :racking => breach.value == report.racking_kn and breach.limit == stack.limits.racking_kn
+    :corner_post =>
+      breach.value == report.corner_post_kn and breach.limit == stack.limits.corner_post_kn
+    :lashing => breach.lashing is some(at)
+      and 0 <= at < stack.lashings.size
+      and report.lashings_kn.get(at) == some(breach.value)
+      and breach.limit == stack.lashings[at].limit_kn
+  }
+}
+
+spec fn names(report: StackReport, force: Force, lashing: Int?) -> Bool {
+  any breach in report.breaches { breach.force == force and breach.lashing == lashing }
+}
+
+spec fn names_each_broken_limit(report: StackReport, stack: Stack) -> Bool {
+  (total_weight(stack) <= stack.limits.weight_kg or names(report, :weight, none))
+    and (report.racking_kn <= stack.limits.racking_kn or names(report, :racking, none))
+    and (report.corner_post_kn <= stack.limits.corner_post_kn or names(report, :corner_post, none))
+    and report.lashings_kn.size == stack.lashings.size
+    and every at, lashing in stack.lashings {
+      report.lashings_kn[at] <= lashing.limit_kn or names(report, :lashing, at)
+    }
+}
+
+spec fn is_true_of(report: StackReport, bay: Int, stack: Stack) -> Bool {
+  report.bay == bay
+    and report.row == stack.row
+    and report.weight_kg == total_weight(stack)
+    and report.passes == is_within_limits(report, stack)
+    and report.passes == report.breaches.is_empty()
+    and names_each_broken_limit(report, stack)
+    and every breach in report.breaches { is_real(breach, report, stack) }
+}
+
+// The report understates none of these forces.
+spec fn covers(report: StackReport, found: Forces) -> Bool {
+  found.racking.kn <= report.racking_kn
+    and found.corner_post.kn <= report.corner_post_kn
+    and found.lashings_kn.size == report.lashings_kn.size
+    and every at, kn in found.lashings_kn { kn <= report.lashings_kn[at] }
+}
+
+// ## Checking
+
 // Returns a report for each stack, in the plan's order.
 pub fn check_stow(stow: Plan, points: Points) -> List<StackReport> {
+  claim result.size == stow.bays.sum(bay => bay.stacks.size)
+  claim every bay in stow.bays {
+    every stack in bay.stacks {
+      any report in result { is_true_of(report, bay.number, stack) }
+    }
+  }
+
+  // With `is_true_of`, this says that no stack which passes is overloaded anywhere on the route.
+  claim every report in result {
+    any bay in stow.bays {
+      any stack in bay.stacks {
+        is_true_of(report, bay.number, stack) and every point in points {
+          covers(report, forces.in_stack(bay.forward_m, stack, motion.in_sea(stow.ship, point)))
+        }
+      }
+    }
+  }
+
   motions = points.map(point => motion.in_sea(stow.ship, point))
   stow.bays.flat_map(bay => bay.stacks.map(stack => {
     route = List.filled_by(points.size, at => Waypoint {
@@ -51,6 +129,17 @@ pub fn check_stow(stow: Plan, points: Points) -> List<StackReport> {
 data Waypoint { name: Text, forces: Forces }
 
 fn judge(bay: Int, stack: Stack, route: [Waypoint]) -> StackReport {
+  require every point in route { point.forces.lashings_kn.size == stack.lashings.size }
+  claim is_true_of(result, bay, stack)
+  claim every point in route { covers(result, point.forces) }
+
+  // No force is reported that the stack doesn't meet somewhere on the route.
+  claim any point in route { point.forces.racking.kn == result.racking_kn }
+  claim any point in route { point.forces.corner_post.kn == result.corner_post_kn }
+  claim every at, kn in result.lashings_kn {
+    any point in route { point.forces.lashings_kn.get(at) == some(kn) }
+  }
+
   weight = weight_reading(stack)
   racking = racking_reading(stack, route)
   corner_post = corner_post_reading(stack, route)
