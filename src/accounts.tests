@@ -30,3 +30,11 @@ test "a new password ends the old one and its sessions" {
     expect renewed.post("/logout", "").status() == 401
   })
 }
+
+test "the last admin can't be removed" {
+  with_server(() => {
+    admin = logged_in("admin")
+    expect admin.delete("/planners/{admin.get("/planners").text_at("items.0.id")}").status() == 403
+    expect admin.get("/planners").int_at("items.size") == 1
+  })
+}
