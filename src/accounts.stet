@@ -1,4 +1,5 @@
 // Planners log in with a password. An admin adds and removes their accounts.
+import backoff
 import json { Json }
 import server/account { Password }
 import server/db { Tx }
@@ -19,6 +20,16 @@ pub fn add_routes(edit router: http.Router<Text>) {
   router.write("POST /logout", log_out)
   router.read("GET /planners", list_planners)
   router.change("DELETE /planners/:id", remove_planner)
+}
+
+// This runs at every start, so a dropped connection mustn't stop a replica from coming back. A name
+// is only ever added once, so it's safe to repeat even if the last try's outcome is unknown.
+pub fn add_first_admin() {
+  backoff.retry(
+    () => members.add_admin_from_env("ADMIN_NAME", "ADMIN_PASSWORD", accounts, access.admin_role),
+    should_retry: failure => failure.status >= 500,
+    max_attempts: 10,
+  )
 }
 
 // The library slows down whoever guesses at passwords.

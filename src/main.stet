@@ -7,7 +7,6 @@ import system
 import server/config
 import server/db { Db, Tx }
 import server/http
-import server/members
 import server/session
 import server/session_sql
 import ./access
@@ -45,9 +44,7 @@ fn main() {
   // handler has checked is still true when it commits.
   var opened = db.open_from_settings(db.all_serializable())
   opened.migrate<database.Migrations>()
-  with Db = opened {
-    members.add_admin_from_env("ADMIN_NAME", "ADMIN_PASSWORD", access.accounts, access.admin_role)
-  }
+  with Db = opened { accounts.add_first_admin() }
 
   // Up to four cores serve requests. They share what's created above, and the database's
   // connections. Each has its own copy of anything that's created inside this call.

@@ -97,3 +97,22 @@ test "a recheck that's due when the server dies is run after it starts again" {
     expect ann.get("{voyage}/flags").text_at("standing") == "flagged"
   })
 }
+
+// The simulation above found this one, in which the server exited as it looked for its first admin.
+test "a server comes back from a power loss though its connections are reset as it starts" {
+  with_server(() => {
+    (ann, feed) = (new_planner("ann"), new_feed())
+    voyage = new_voyage(ann, "Aurora")
+    _ = put_stow(ann, voyage, 1, two_stacks())
+    heights_m = [1.0, 9.0]
+    simulate(
+      replay: "random_fault(step, 1), random_fault(step, 5), random_fault(step, 8), random_fault(step, 9), order(3837341824), dice(690900)",
+      () => {
+        _ = tasks.map_index(2, i => post_forecast(feed, i + 1, heights_m[i]))
+        wait(1s)
+      },
+    )
+
+    expect ann.get("{voyage}/flags").status() == 200
+  })
+}
