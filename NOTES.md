@@ -26,3 +26,24 @@
    that produced it.
 6. A stow that hasn't been checked against its newest forecast never looks as if it had passed.
 7. Only the shore feed posts forecasts, and only planners see or change stows.
+
+## Other rules
+- All planners share all voyages. An admin is a planner too. Admins come only from `ADMIN_NAME` and
+  `ADMIN_PASSWORD`, and no route removes one.
+- Any feed key may post for any route, and works until it's revoked.
+- Two open voyages can't have one name. A voyage's route can't be changed, and closing it is final.
+- A route is named in lower-case letters, digits and hyphens, and needn't be registered. So a
+  misspelled one leaves a voyage at `no_forecast`, and tells the feed `rechecks_scheduled: 0`.
+- A new stow is checked at once under its route's newest forecast, and not under those already
+  superseded. An earlier stow's results are never shown as the voyage's flags.
+- While a newer forecast is being checked, the last result stays in view, under `rechecking`.
+- A forecast doesn't expire. If the feed goes quiet, only its `received_at` shows that.
+- A recheck that's been scheduled runs even if its stow is replaced or its voyage is closed. One that
+  fails is tried again without end, and one whose replica dies is taken over in about 20 seconds.
+- Forces are rounded up to a whole kN, and a force or a weight that equals its limit passes. A flag
+  gives each force once, where it's worst. One racking limit serves a box's ends and its sides.
+- Tiers count from 1 at the bottom of each stack, and not from 82 as on a bay plan. Boxes are listed
+  in that order, with no gaps. A stack or a stow may be empty.
+- A stow has at most 100 bays of 40 stacks, each with 15 boxes and 8 lashings. A forecast has 1 to 200
+  points, each at a different waypoint.
+- Stows, forecasts and results are kept for good.
