@@ -81,5 +81,20 @@ pub Migrations is db.Schema {
         """,
     ),
     db_rules.on_update("result_is_final", "recheck", "old.checked_at is null"),
+
+    // The steps that are `ignorable` add rules that the builds before them already kept.
+
+    // A row that could be deleted could be added again, and so be changed or rechecked after all.
+    db_rules.on_delete("forecast_is_kept", "forecast", "false").ignorable(),
+    db_rules.on_delete("stow_is_kept", "stow", "false").ignorable(),
+    db_rules.on_delete("recheck_is_kept", "recheck", "false").ignorable(),
+    db_rules.on_update(
+      "recheck_keeps_its_inputs",
+      "recheck",
+      """
+        (new.id, new.voyage_id, new.revision, new.route, new.version)
+          = (old.id, old.voyage_id, old.revision, old.route, old.version)
+        """,
+    ).ignorable(),
   ]
 }

@@ -1,7 +1,7 @@
 // No route sends these statements. The database has to refuse them from any program.
-import sql
+import sql { Statement }
 import server/db { Db }
-import server/scenarios
+import server/scenarios { kill }
 import server/test_db
 import ./samples { two_stacks }
 import ./scenes {
@@ -10,28 +10,74 @@ import ./scenes {
 
 with scenarios
 
-fn is_refused(statement: sql.Statement) -> Bool {
+// Sends the statements in one transaction, and returns why the database refused it, if it did.
+fn refusal(statements: [Statement]) -> Text? {
   with db.Pool = db.new_pool(), Db = test_db.of_scene() {
-    db.transaction(tx => tx.execute(statement)) catch _ { return true }
+    db.transaction(tx => for statement in statements { tx.execute(statement) }) catch failure {
+      return "{failure.detail()}"
+    }
   }
 
-  false
+  none
+}
+
+// It names the rule, so that no test passes because of a typo or of some other rule.
+fn expect_refused(rule: Str, statements: [Statement]) {
+  expect (refusal(statements) else "it was saved").contains(rule)
+}
+
+// Voyage 1 is on the pacific route, and has two stows. Recheck 1 is its second stow under version
+// 1, and has flagged a stack. Recheck 2 is under version 2, and stays due, as the server is down.
+// Voyage 2 has a stow and no forecast, and the suez route has a forecast and no voyage.
+fn with_rows(scene: fn()) {
+  with_server(() => {
+    (ann, feed) = (new_planner("ann"), new_feed())
+    aurora = new_voyage(ann, "Aurora")
+    for revision in [1, 2] { _ = put_stow(ann, aurora, revision, two_stacks()) }
+    _ = put_stow(ann, new_voyage(ann, "Borealis", "baltic"), 1, two_stacks())
+    _ = post_forecast(feed, 1, 9.0, "suez")
+    _ = post_forecast(feed, 1, 9.0)
+    wait_for_rechecks()
+    _ = post_forecast(feed, 2, 9.0)
+    kill()
+    expect test_db.rows("select id from recheck where checked_at is null") == [["2"]]
+    scene()
+  })
 }
 
 test "the database refuses a second recheck, and any change to a result or its inputs" {
-  with_server(() => {
-    ann = new_planner("ann")
-    _ = put_stow(ann, new_voyage(ann, "Aurora"), 1, two_stacks())
-    _ = post_forecast(new_feed(), 1, 9.0)
-    wait_for_rechecks()
+  with_rows(() => {
+    expect refusal(["update voyage set name = 'Corona' where id = 1"]) is none
+    expect_refused("once_per_version", [
+      "insert into recheck (voyage_id, revision, route, version) values (1, 2, 'pacific', 1)",
+    ])
+    expect_refused("result_is_final", ["update recheck set flagged_count = 0 where id = 1"])
+    expect_refused("result_is_final", [
+      "update recheck set checked_at = null, flagged_count = null, stacks = null where id = 1",
+    ])
+    expect_refused("stow_is_final", ["update stow set plan = 'null'"])
+    expect_refused("forecast_is_final", ["update forecast set points = '[]'"])
+  })
+}
 
-    expect not is_refused("update voyage set name = 'Borealis'")
-    expect is_refused(
-      "insert into recheck (voyage_id, revision, route, version) values (1, 1, 'pacific', 1)"
-    )
-    expect is_refused("update recheck set flagged_count = 0")
-    expect is_refused("update recheck set checked_at = null, flagged_count = null, stacks = null")
-    expect is_refused("update stow set plan = 'null'")
-    expect is_refused("update forecast set points = '[]'")
+test "the database refuses to delete a recheck, a stow or a forecast, even to add it again" {
+  with_rows(() => {
+    expect_refused("recheck_is_kept", ["delete from recheck where checked_at is null"])
+    expect_refused("recheck_is_kept", [
+      "delete from recheck where id = 1",
+      "insert into recheck (voyage_id, revision, route, version) values (1, 2, 'pacific', 1)",
+    ])
+    expect_refused("stow_is_kept", ["delete from stow where voyage_id = 1 and revision = 1"])
+    expect_refused("forecast_is_kept", ["delete from forecast where route = 'suez'"])
+    expect_refused("it failed", ["truncate recheck"])
+    expect test_db.rows("select id from recheck").size == 2
+  })
+}
+
+test "the database refuses to point a recheck that's due at another stow or forecast" {
+  with_rows(() => {
+    expect_refused("recheck_keeps_its_inputs", ["update recheck set revision = 1 where id = 2"])
+    expect_refused("recheck_keeps_its_inputs", ["update recheck set id = 3 where id = 2"])
+    expect refusal(["update recheck set revision = 2 where id = 2"]) is none
   })
 }
