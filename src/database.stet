@@ -96,5 +96,20 @@ pub Migrations is db.Schema {
           = (old.id, old.voyage_id, old.revision, old.route, old.version)
         """,
     ).ignorable(),
+
+    // Stows are kept, so a revision can't go back either, to one that passed.
+    db_rules.always(
+      "voyage_has_its_latest_stow",
+      "voyage",
+      "revision is not distinct from (select max(revision) from stow where voyage_id = voyage.id)",
+    ).ignorable(),
+
+    // Otherwise it would have missed forecasts, or have results from another route's.
+    db_rules.on_update("voyage_keeps_its_route", "voyage", "new.route = old.route").ignorable(),
+    db_rules.on_update(
+      "closing_is_final",
+      "voyage",
+      "old.is_open or (not new.is_open and new.revision is not distinct from old.revision)",
+    ).ignorable(),
   ]
 }

@@ -81,3 +81,28 @@ test "the database refuses to point a recheck that's due at another stow or fore
     expect refusal(["update recheck set revision = 2 where id = 2"]) is none
   })
 }
+
+test "the database refuses to take a voyage back to an earlier stow, or leave it behind a new one" {
+  with_rows(() => {
+    rule = "voyage_has_its_latest_stow"
+    expect_refused(rule, ["update voyage set revision = 1 where id = 1"])
+    expect_refused(rule, ["update voyage set revision = null where id = 1"])
+    expect_refused(rule, ["insert into stow (voyage_id, revision, plan) values (2, 2, 'null')"])
+    expect refusal([
+      "insert into stow (voyage_id, revision, plan) values (2, 2, 'null')",
+      "update voyage set revision = 2 where id = 2",
+    ]) is none
+  })
+}
+
+test "the database refuses to change a voyage's route, or to reopen or restow a closed one" {
+  with_rows(() => {
+    expect_refused("voyage_keeps_its_route", ["update voyage set route = 'suez' where id = 2"])
+    expect refusal(["update voyage set is_open = false where id = 2"]) is none
+    expect_refused("closing_is_final", ["update voyage set is_open = true where id = 2"])
+    expect_refused("closing_is_final", [
+      "insert into stow (voyage_id, revision, plan) values (2, 2, 'null')",
+      "update voyage set revision = 2 where id = 2",
+    ])
+  })
+}
