@@ -111,5 +111,37 @@ pub Migrations is db.Schema {
       "voyage",
       "old.is_open or (not new.is_open and new.revision is not distinct from old.revision)",
     ).ignorable(),
+
+    // `once_per_version` is "at most once". These are "at least once", and "of the right stow".
+    db_rules.on_insert(
+      "forecast_is_rechecked",
+      "forecast",
+      """
+        not exists (
+          select 1 from voyage
+          where route = new.route and is_open and revision is not null and not exists (
+            select 1 from recheck
+            where voyage_id = voyage.id and revision = voyage.revision and version = new.version))
+        """,
+    ).ignorable(),
+    db_rules.on_insert(
+      "stow_is_rechecked",
+      "stow",
+      """
+        (select max(version) from recheck where voyage_id = new.voyage_id and revision = new.revision)
+          is not distinct from (
+            select (select max(version) from forecast where route = voyage.route)
+            from voyage where id = new.voyage_id)
+        """,
+    ).ignorable(),
+    db_rules.on_insert(
+      "recheck_is_called_for",
+      "recheck",
+      """
+        new.checked_at is null and exists (
+          select 1 from voyage
+          where id = new.voyage_id and is_open and revision = new.revision and route = new.route)
+        """,
+    ).ignorable(),
   ]
 }

@@ -106,3 +106,61 @@ test "the database refuses to change a voyage's route, or to reopen or restow a 
     ])
   })
 }
+
+test "the database refuses a forecast that leaves an open voyage's latest stow unchecked" {
+  with_rows(() => {
+    forecast: Statement =
+      "insert into forecast (route, version, points) values ('pacific', 3, '[]')"
+    expect_refused("forecast_is_rechecked", [forecast])
+    expect refusal([
+      forecast,
+      "insert into recheck (voyage_id, revision, route, version) values (1, 2, 'pacific', 3)",
+    ]) is none
+  })
+}
+
+test "the database refuses a stow that isn't checked under its route's newest forecast" {
+  with_rows(() => {
+    stow: Statement = "insert into stow (voyage_id, revision, plan) values (1, 3, 'null')"
+    voyage: Statement = "update voyage set revision = 3 where id = 1"
+    expect_refused("stow_is_rechecked", [stow, voyage])
+    expect_refused("stow_is_rechecked", [
+      stow,
+      voyage,
+      "insert into recheck (voyage_id, revision, route, version) values (1, 3, 'pacific', 1)",
+    ])
+    expect refusal([
+      stow,
+      voyage,
+      "insert into recheck (voyage_id, revision, route, version) values (1, 3, 'pacific', 2)",
+    ]) is none
+  })
+}
+
+test "the database refuses a recheck of a replaced stow, a closed voyage or another route's sea" {
+  with_rows(() => {
+    rule = "recheck_is_called_for"
+    expect_refused(rule, [
+      "insert into recheck (voyage_id, revision, route, version) values (1, 1, 'pacific', 2)",
+    ])
+    expect_refused(rule, [
+      "insert into recheck (voyage_id, revision, route, version) values (2, 1, 'suez', 1)",
+    ])
+
+    expect refusal(["update voyage set is_open = false where id = 1"]) is none
+    expect_refused(rule, [
+      "insert into forecast (route, version, points) values ('pacific', 3, '[]')",
+      "insert into recheck (voyage_id, revision, route, version) values (1, 2, 'pacific', 3)",
+    ])
+  })
+}
+
+test "the database refuses a recheck that comes with its result, and so would never be run" {
+  with_rows(() => expect_refused("recheck_is_called_for", [
+    "insert into forecast (route, version, points) values ('pacific', 3, '[]')",
+    """
+      insert into recheck (voyage_id, revision, route, version, checked_at, flagged_count, stacks)
+      values (1, 2, 'pacific', 3, now(), 0, '[]')
+      """,
+  ]))
+}
