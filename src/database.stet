@@ -143,5 +143,20 @@ pub Migrations is db.Schema {
           where id = new.voyage_id and is_open and revision = new.revision and route = new.route)
         """,
     ).ignorable(),
+
+    // A voyage's standing goes by `flagged_count` alone, and its flags go by each stack's `passes`.
+    db.step(
+      "add_count_matches_stacks",
+      """
+        alter table recheck add constraint count_matches_stacks check (
+          flagged_count
+            = jsonb_array_length(jsonb_path_query_array(stacks, '$[*].passes ? (@ == false)'))
+        ) not valid
+        """,
+    ).ignorable(),
+    db.step(
+      "validate_count_matches_stacks",
+      "alter table recheck validate constraint count_matches_stacks",
+    ).ignorable(),
   ]
 }

@@ -3,6 +3,7 @@ import sql { Statement }
 import server/db { Db }
 import server/scenarios { kill }
 import server/test_db
+import ./main
 import ./samples { two_stacks }
 import ./scenes {
   new_feed, new_planner, new_voyage, post_forecast, put_stow, wait_for_rechecks, with_server,
@@ -51,7 +52,9 @@ test "the database refuses a second recheck, and any change to a result or its i
     expect_refused("once_per_version", [
       "insert into recheck (voyage_id, revision, route, version) values (1, 2, 'pacific', 1)",
     ])
-    expect_refused("result_is_final", ["update recheck set flagged_count = 0 where id = 1"])
+    expect_refused("result_is_final", [
+      "update recheck set flagged_count = 0, stacks = '[]' where id = 1",
+    ])
     expect_refused("result_is_final", [
       "update recheck set checked_at = null, flagged_count = null, stacks = null where id = 1",
     ])
@@ -163,4 +166,47 @@ test "the database refuses a recheck that comes with its result, and so would ne
       values (1, 2, 'pacific', 3, now(), 0, '[]')
       """,
   ]))
+}
+
+// Saves recheck 1's stacks, of which one is flagged, as the result of recheck 2.
+fn result_with_count(count: Int) -> Statement {
+  """
+    update recheck
+    set checked_at = now(), flagged_count = {count}, stacks = (select stacks from recheck where id = 1)
+    where id = 2
+    """
+}
+
+test "the database refuses a result whose count isn't that of its flagged stacks" {
+  with_rows(() => {
+    for wrong in [0, 2] {
+      expect_refused("count_matches_stacks", [result_with_count(wrong)])
+    }
+
+    expect_refused("result_is_whole", [
+      "update recheck set checked_at = now(), flagged_count = 0 where id = 2",
+    ])
+    expect refusal([result_with_count(1)]) is none
+  })
+}
+
+test "the rules can be added to the first release's rows, and its due recheck still runs" {
+  rows: Sql = `
+    insert into voyage (name, route, is_open) values ('Aurora', 'pacific', false), ('Corona', 'suez', true);
+    insert into forecast (route, version, points) values ('pacific', 1,
+      '[{"waypoint":"dateline","wave_height_m":9,"wave_period_s":12,"wave_heading_deg":90}]');
+    insert into stow (voyage_id, revision, plan) select 1, revision,
+      '{"ship":{"length_m":330,"beam_m":48,"gm_m":2.5,"speed_knots":18},"bays":[]}'
+      from generate_series(1, 2) revision;
+    update voyage set revision = 2 where id = 1;
+    insert into recheck (voyage_id, revision, route, version, checked_at, flagged_count, stacks)
+      values (1, 1, 'pacific', 1, now(), 0, '[]'), (1, 2, 'pacific', 1, null, null, null)
+    `
+
+  first_release = Migrations.steps[..13]
+  test_db.run(main.main, first_release, settings: scenes.settings, inserts: [rows], () => {
+    wait_for_rechecks()
+    expect scenes.stored_rechecks() == ["1/1@1", "1/2@1"]
+    expect_refused("recheck_is_kept", ["delete from recheck"])
+  })
 }

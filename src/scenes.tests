@@ -8,8 +8,9 @@ import ./database
 import ./main
 import ./plan { Plan }
 
+pub const settings: [Str] = ["ADMIN_NAME=admin", "ADMIN_PASSWORD=the password of admin"]
+
 pub fn with_server(scene: fn()) {
-  settings: [Str] = ["ADMIN_NAME=admin", "ADMIN_PASSWORD={password_of("admin")}"]
   test_db.run(main.main, database.Migrations.steps, settings: settings, scene)
 }
 
