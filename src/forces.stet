@@ -12,6 +12,12 @@ pub data Largest { kn: Int, tier: Int }
 // Each is rounded up to a whole kN. `lashings_kn` is in the order of the stack's lashings.
 pub data Forces { racking: Largest, corner_post: Largest, lashings_kn: List<Int> }
 
+// A force is never placed in a tier that the stack doesn't have.
+pub spec fn Forces.fits(self, stack: Stack) -> Bool {
+  (@racking.kn == 0 or 1 <= @racking.tier <= stack.boxes.size)
+    and (@corner_post.kn == 0 or 1 <= @corner_post.tier <= stack.boxes.size)
+}
+
 // In kN/mm. The door end gives more, so it loads its lashings most. The closed end racks most.
 const door_end_stiffness = 3.7
 const closed_end_stiffness = 15.7
@@ -99,16 +105,35 @@ fn at_one_end(stack: Stack, loads: [Vec3], frame_stiffness: F64) -> EndForces {
 }
 
 // Limits are whole numbers, so rounding up never changes whether a force is over one.
-fn worse_end(door_kn: F64, closed_kn: F64) -> Int { max(round_up(door_kn), round_up(closed_kn)) }
+fn worse_end(door_kn: F64, closed_kn: F64) -> Int {
+  claim door_kn <= F64(result) and closed_kn <= F64(result)
+  claim F64(result) == door_kn.ceil() or F64(result) == closed_kn.ceil()
+
+  max(round_up(door_kn), round_up(closed_kn))
+}
 
 fn round_up(kn: F64) -> Int {
   kn.ceil().to_int() else panic("the ranges of a plan and a forecast keep each force finite")
 }
 
+// The tier that's named has just that force, and no tier has more.
+spec fn is_largest(found: Largest, door: [F64], closed: [F64]) -> Bool {
+  if door.is_empty() { return found.kn == 0 and found.tier == 0 }
+  1 <= found.tier <= door.size
+    and door.size == closed.size
+    and found.kn == worse_end(door[found.tier - 1], closed[found.tier - 1])
+    and every at in 0..door.size { worse_end(door[at], closed[at]) <= found.kn }
+}
+
 // Of tiers that tie, it gives the lowest.
 fn largest(door: [F64], closed: [F64]) -> Largest {
+  require door.size == closed.size
+  claim is_largest(result, door, closed)
+
   var found = Largest { kn: 0, tier: 0 }
   for at, door_kn in door {
+    invariant is_largest(found, door[..at], closed[..at])
+
     kn = worse_end(door_kn, closed[at])
     if at == 0 or kn > found.kn { found = Largest { kn, tier: at + 1 } }
   }
@@ -117,6 +142,16 @@ fn largest(door: [F64], closed: [F64]) -> Largest {
 }
 
 pub fn in_stack(forward_m: Forward, stack: Stack, moving: Motion) -> Forces {
+  spec at_door = at_one_end(stack, box_loads(forward_m, stack, moving), door_end_stiffness)
+  spec at_closed = at_one_end(stack, box_loads(forward_m, stack, moving), closed_end_stiffness)
+  claim result.fits(stack)
+  claim is_largest(result.racking, at_door.racking, at_closed.racking)
+  claim is_largest(result.corner_post, at_door.corner_post, at_closed.corner_post)
+  claim result.lashings_kn.size == stack.lashings.size
+  claim every at, kn in result.lashings_kn {
+    kn == worse_end(at_door.lashings[at], at_closed.lashings[at])
+  }
+
   loads = box_loads(forward_m, stack, moving)
   door = at_one_end(stack, loads, door_end_stiffness)
   closed = at_one_end(stack, loads, closed_end_stiffness)

@@ -60,6 +60,26 @@ spec fn is_real(breach: Reading, report: StackReport, stack: Stack) -> Bool {
   }
 }
 
+// A weight is in kg and has no place. A force is in kN, and is at a tier that has a box.
+spec fn is_well_placed(breach: Reading, stack: Stack) -> Bool {
+  if breach.force == :weight {
+    return breach.unit == :kg
+      and breach.tier is none
+      and breach.lashing is none
+      and breach.waypoint is none
+  }
+
+  breach.unit == :kn
+    and breach.tier is some(tier)
+    and 1 <= tier <= stack.boxes.size
+    and match breach.lashing {
+      some(at) => breach.force == :lashing
+        and 0 <= at < stack.lashings.size
+        and tier == stack.lashings[at].tier
+      none => breach.force != :lashing
+    }
+}
+
 spec fn names(report: StackReport, force: Force, lashing: Int?) -> Bool {
   any breach in report.breaches { breach.force == force and breach.lashing == lashing }
 }
@@ -74,6 +94,15 @@ spec fn names_each_broken_limit(report: StackReport, stack: Stack) -> Bool {
     }
 }
 
+spec fn names_each_limit_once(report: StackReport) -> Bool {
+  every at, breach in report.breaches {
+    every before in 0..at {
+      report.breaches[before].force != breach.force
+        or report.breaches[before].lashing != breach.lashing
+    }
+  }
+}
+
 spec fn is_true_of(report: StackReport, bay: Int, stack: Stack) -> Bool {
   report.bay == bay
     and report.row == stack.row
@@ -81,7 +110,10 @@ spec fn is_true_of(report: StackReport, bay: Int, stack: Stack) -> Bool {
     and report.passes == is_within_limits(report, stack)
     and report.passes == report.breaches.is_empty()
     and names_each_broken_limit(report, stack)
-    and every breach in report.breaches { is_real(breach, report, stack) }
+    and every breach in report.breaches {
+      is_real(breach, report, stack) and is_well_placed(breach, stack)
+    }
+    and names_each_limit_once(report)
 }
 
 // The report understates none of these forces.
@@ -90,6 +122,17 @@ spec fn covers(report: StackReport, found: Forces) -> Bool {
     and found.corner_post.kn <= report.corner_post_kn
     and found.lashings_kn.size == report.lashings_kn.size
     and every at, kn in found.lashings_kn { kn <= report.lashings_kn[at] }
+}
+
+// The breach names this waypoint, where the stack meets just that force, in just that tier.
+spec fn is_met_at(breach: Reading, waypoint: Text, found: Forces) -> Bool {
+  breach.waypoint == some(waypoint) and match breach.force {
+    :weight => false
+    :racking => breach.value == found.racking.kn and breach.tier == some(found.racking.tier)
+    :corner_post =>
+      breach.value == found.corner_post.kn and breach.tier == some(found.corner_post.tier)
+    :lashing => breach.lashing is some(at) and found.lashings_kn.get(at) == some(breach.value)
+  }
 }
 
 // ## Checking
@@ -114,6 +157,23 @@ pub fn check_stow(stow: Plan, points: Points) -> List<StackReport> {
     }
   }
 
+  // A flag sends a planner to the waypoint and the tier where the force is met.
+  claim every report in result {
+    any bay in stow.bays {
+      any stack in bay.stacks {
+        is_true_of(report, bay.number, stack) and every breach in report.breaches {
+          breach.force == :weight or any point in points {
+            is_met_at(
+              breach,
+              point.waypoint,
+              forces.in_stack(bay.forward_m, stack, motion.in_sea(stow.ship, point)),
+            )
+          }
+        }
+      }
+    }
+  }
+
   motions = points.map(point => motion.in_sea(stow.ship, point))
   stow.bays.flat_map(bay => bay.stacks.map(stack => {
     route = List.filled_by(points.size, at => Waypoint {
@@ -121,7 +181,18 @@ pub fn check_stow(stow: Plan, points: Points) -> List<StackReport> {
       forces: forces.in_stack(bay.forward_m, stack, motions[at]),
     })
 
-    judge(bay.number, stack, route)
+    report = judge(bay.number, stack, route)
+    prove every breach in report.breaches {
+      breach.force == :weight or any point in points {
+        is_met_at(
+          breach,
+          point.waypoint,
+          forces.in_stack(bay.forward_m, stack, motion.in_sea(stow.ship, point)),
+        )
+      }
+    }
+
+    report
   }))
 }
 
@@ -130,8 +201,13 @@ data Waypoint { name: Text, forces: Forces }
 
 fn judge(bay: Int, stack: Stack, route: [Waypoint]) -> StackReport {
   require every point in route { point.forces.lashings_kn.size == stack.lashings.size }
+  proved require every point in route { point.forces.fits(stack) }
   claim is_true_of(result, bay, stack)
   claim every point in route { covers(result, point.forces) }
+
+  claim every breach in result.breaches {
+    breach.force == :weight or any point in route { is_met_at(breach, point.name, point.forces) }
+  }
 
   // No force is reported that the stack doesn't meet somewhere on the route.
   claim any point in route { point.forces.racking.kn == result.racking_kn }

@@ -71,3 +71,25 @@ test "a stack passes a route just when it passes each point" (
   passes_each = check_stow(stow, [a])[0].passes and check_stow(stow, [b])[0].passes
   expect check_stow(stow, [a, b])[0].passes == passes_each
 }
+
+fn places(found: StackReport) -> List<Text> {
+  found.breaches.map(breach => {
+    "{breach.force} {breach.tier else 0} {breach.waypoint else ""} {breach.unit}"
+  })
+}
+
+test "each force is flagged at its own tier and waypoint" {
+  rigid = Lashing { ..lashing(1), stiffness_kn_per_mm: 1000.0, limit_kn: 1 }
+  tower = Stack {
+    ..stack(1, [20_000, 20_000, 20_000], [rigid]),
+    limits: Limits { weight_kg: 60_000, racking_kn: 1, corner_post_kn: 1 },
+  }
+
+  // The rod holds tier 1 as the ship rolls, but it can't help the side walls as the ship pitches.
+  rolling = Point { ..point(8.0, 14.0, 45.0), waypoint: "kurils" }
+  pitching = Point { ..point(14.0, 11.0, 180.0), waypoint: "dateline" }
+  expect places(check_one(tower, [rolling]))
+    == ["racking 2 kurils kn", "corner_post 1 kurils kn", "lashing 1 kurils kn"]
+  expect places(check_one(tower, [pitching, rolling]))
+    == ["racking 1 dateline kn", "corner_post 1 dateline kn", "lashing 1 kurils kn"]
+}
