@@ -59,6 +59,15 @@ pub fn run() {
 fn begin(edit _tx: Tx, due: Due, _was_cut_short: Bool) -> Due? { copy due }
 
 fn compute(due: Due) -> List<StackReport> {
+  // A try that's cut short fails. It never gives a shorter list, which could look like a pass.
+  claim if succeeds {
+    any db.one<AsText<Plan>>(_) returned some(stow) {
+      any db.one<AsText<Points>>(_) returned some(points) {
+        identical(result, report.check_stow(stow.value, points.value))
+      }
+    }
+  }
+
   stow = row.required(db.one<AsText<Plan>>("""
     select plan from {access.stows()}
     where voyage_id = {due.voyage_id} and revision = {due.revision}
@@ -69,8 +78,12 @@ fn compute(due: Due) -> List<StackReport> {
     """))
 
   // On a thread of its own, so that a large stow holds up neither requests nor the job's lease.
-  cores.compute(() => report.check_stow(stow.value, points.value))
+  prove any db.one<AsText<Plan>>(_) returned some(a) { identical(a, stow) }
+  prove any db.one<AsText<Points>>(_) returned some(a) { identical(a, points) }
+  stacks = cores.compute(() => report.check_stow(stow.value, points.value))
     else fail error.unavailable("the recheck was canceled, or found no free thread")
+  prove identical(stacks, report.check_stow(stow.value, points.value))
+  stacks
 }
 
 fn save(edit tx: Tx, found: Due?, stacks: List<StackReport>) {

@@ -55,7 +55,25 @@ fn progress() -> sql.Rows<Progress> {
 data Status { voyage: Voyage, standing: Standing, newest_version: Int? }
 Status is Json { writes_null = true }
 
+spec fn Progress.is_up_to_date(self) -> Bool {
+  @voyage.is_open
+    and @voyage.revision is not none
+    and @checked_version is not none
+    and @checked_version == @newest_version
+}
+
+// The voyage passes, or is flagged, just when the newest version's result says so.
+spec fn Status.is_true_of(self, found: Progress) -> Bool {
+  identical(@voyage, found.voyage)
+    and @newest_version == found.newest_version
+    and (@standing == :passes) == (found.is_up_to_date() and found.flagged_count == some(0))
+    and (@standing == :flagged)
+      == (found.is_up_to_date() and found.flagged_count is some(count) and count != 0)
+}
+
 fn Progress.status(self) -> Status {
+  claim result.is_true_of(self)
+
   facts = standing.Facts {
     is_open: @voyage.is_open,
     has_stow: @voyage.revision is not none,
@@ -73,6 +91,13 @@ fn Progress.latest(self) -> standing.Latest? {
 data Filter is http.Query { is_open: Bool? = none }
 
 fn list_voyages(_: Planner, edit tx: Tx, filter: Filter, paging: Paging) -> Page<Status> {
+  claim if succeeds {
+    any Tx.page<Progress>(_, _, _, _) returned found {
+      result.items.size == found.items.size
+        and every at, status in result.items { status.is_true_of(found.items[at]) }
+    }
+  }
+
   var rows = progress()
   if filter.is_open is some(is_open) { rows = rows.where("is_open = {is_open}") }
   page = tx.page<Progress>(rows, "id desc", paging.page())
@@ -83,7 +108,29 @@ fn list_voyages(_: Planner, edit tx: Tx, filter: Filter, paging: Paging) -> Page
 data VoyageFlags { status: format.Flat<Status>, flags: Outcome? }
 VoyageFlags is Json { writes_null = true }
 
+// It has each of the result's stacks that failed, as it was saved, and none that passed.
+spec fn Outcome.has_the_flags_of(self, whole: Outcome) -> Bool {
+  identical(@recheck, whole.recheck)
+    and identical(@forecast, whole.forecast)
+    and match whole.stacks {
+      some(all) => @stacks is some(shown) and shown == all.filter(stack => not stack.passes)
+      none => @stacks is none
+    }
+}
+
 fn show_flags(_: Planner, edit tx: Tx, id: Int) -> VoyageFlags {
+  // The standing and the flags come from one and the same recheck.
+  claim if succeeds {
+    any Tx.find<Progress>(_, _, _) returned some(found) {
+      result.status.value.is_true_of(found) and match result.flags {
+        some(shown) => any outcome_of(_, recheck_id) returned whole {
+          found.recheck_id == some(recheck_id) and shown.has_the_flags_of(whole)
+        }
+        none => found.recheck_id is none
+      }
+    }
+  }
+
   found = error.found(tx.find<Progress>(progress(), id))
   status = format.Flat(found.status())
   var flags = outcome_of(edit tx, found.recheck_id else return VoyageFlags { status, flags: none })
@@ -130,6 +177,16 @@ data StoredOutcome is Row {
 
 // Fails with 404 if there's no such recheck.
 fn outcome_of(edit tx: Tx, recheck_id: Int) -> Outcome {
+  claim if succeeds {
+    any Tx.one<StoredOutcome>(_, _) returned some(stored) {
+      identical(result.recheck, stored.recheck)
+        and result.stacks == stored.stacks?.value
+        and result.forecast.route == stored.recheck.route
+        and result.forecast.version == stored.recheck.version
+        and identical(result.forecast.points, stored.points.value)
+    }
+  }
+
   StoredOutcome { recheck, received_at, points, stacks } = error.found(tx.one<StoredOutcome>("""
     select recheck.*, received_at, points
     from {access.rechecks()} join {access.forecasts()} using (route, version)
