@@ -1,0 +1,271 @@
+// A plain model of the service, written from NOTES.md, for the server to be compared with. It calls
+// none of the service's code, and knows which stacks fail without working out a force.
+import server/scenarios { TestClient, kill, start }
+import ./plan { Plan }
+import ./samples { lashing, plan_of, stack }
+import ./scenes {
+  new_feed, new_planner, new_voyage, post_forecast, put_stow, stored_rechecks, wait_for_rechecks,
+  with_server,
+}
+
+with scenarios
+
+pub type Route = pacific | suez
+
+pub table Voyage | route: Route {
+  aurora         | :pacific
+  borealis       | :pacific
+  corona         | :suez
+}
+
+fn Voyage.id(self) -> Int { Int(self) + 1 }
+fn Voyage.path(self) -> Text { "/voyages/{@id()}" }
+
+pub table Sea | height_m: F64 {
+  calm        | 1.0
+  gale        | 9.0
+}
+
+// Row 1 always holds. Row 2 is tall, and fails in a gale. Row 3 is over its weight in any sea.
+pub type Load = light | tall | overweight
+
+table flagged_rows(load: Load, sea: Sea) -> List<Int> {
+  :light      | _     => []
+  :tall       | :calm => []
+  :tall       | :gale => [2]
+  :overweight | :calm => [3]
+  :overweight | :gale => [2, 3]
+}
+
+// Each stow's first stack has a weight of its own, so a result shows which stow it's of.
+fn marked_weight(voyage: Voyage, revision: Int) -> Int { 1_000 * voyage.id() + revision }
+
+fn plan_for(voyage: Voyage, revision: Int, load: Load) -> Plan {
+  stacks = [
+    stack(1, [marked_weight(voyage, revision)]),
+    stack(2, [30_000, 28_000, 26_000, 24_000, 22_000], [lashing(1)]),
+    stack(3, [90_000, 90_000]),
+  ]
+
+  plan_of(copy stacks[..=Int(load)])
+}
+
+pub type Version = Int where 1 <= it <= 4
+pub type Request = stow(Voyage, Int, Load) | forecast(Route, Version, Sea) | close(Voyage)
+
+// ## The model
+
+data Stow { voyage: Voyage, revision: Int, load: Load }
+data Forecast { route: Route, version: Int, sea: Sea }
+data Recheck { stow: Stow, forecast: Forecast }
+
+pub type Model {
+  stows: List<Stow> = [],
+  forecasts: List<Forecast> = [],
+  closed: List<Voyage> = [],
+  rechecks: List<Recheck> = [],
+}
+
+pub fn Model.new() -> Model { Model {} }
+
+fn Model.latest_stow(self, voyage: Voyage) -> Stow? {
+  copy @stows.last_where(stow => stow.voyage == voyage)
+}
+
+fn Model.newest_forecast(self, route: Route) -> Forecast? {
+  copy @forecasts.filter(forecast => forecast.route == route).max_by(forecast => forecast.version)
+}
+
+fn Model.next_revision(self, voyage: Voyage) -> Int {
+  @stows.count(stow => stow.voyage == voyage) + 1
+}
+
+// Returns the status, and for a forecast that's taken, how many rechecks it scheduled.
+pub fn Model.answer(edit self, request: Request) -> Text {
+  match request {
+    :stow(voyage, revision, load) => @add_stow(Stow { voyage, revision, load })
+    :forecast(route, version, sea) => @add_forecast(Forecast { route, version, sea })
+    :close(voyage) => {
+      @closed.push(voyage)
+      "204"
+    }
+  }
+}
+
+fn Model.add_stow(edit self, stow: Stow) -> Text {
+  if @stows.has(stow) { return "204" }
+  if @closed.has(stow.voyage) or stow.revision != @next_revision(stow.voyage) { return "409" }
+  @stows.push(stow)
+  if @newest_forecast(stow.voyage.route) is some(forecast) {
+    @rechecks.push(Recheck { stow, forecast })
+  }
+
+  "201"
+}
+
+fn Model.add_forecast(edit self, forecast: Forecast) -> Text {
+  if @forecasts.has(forecast) { return "200 0" }
+  if @forecasts.any(other => other.route == forecast.route and other.version == forecast.version) {
+    return "409"
+  }
+
+  @forecasts.push(forecast)
+  affected = Voyage.all
+    .filter(voyage => voyage.route == forecast.route and not @closed.has(voyage))
+    .filter_map(voyage => @latest_stow(voyage))
+  for stow in affected { @rechecks.push(Recheck { stow, forecast }) }
+  "201 {affected.size}"
+}
+
+// In the form of `stored_rechecks`.
+pub fn Model.recheck_names(self) -> List<Text> {
+  @rechecks
+    .map(each => "{each.stow.voyage.id()}/{each.stow.revision}@{each.forecast.version}")
+    .sorted()
+}
+
+// Both are as they'll be once every recheck has run.
+fn Model.shown(self, voyage: Voyage) -> Recheck? {
+  stow = try @latest_stow(voyage)
+  copy @rechecks.filter(recheck => recheck.stow == stow).max_by(recheck => recheck.forecast.version)
+}
+
+fn Model.standing(self, voyage: Voyage) -> Text {
+  if @closed.has(voyage) { return "closed" }
+  stow = @latest_stow(voyage) else return "no_stow"
+  forecast = @newest_forecast(voyage.route) else return "no_forecast"
+  if flagged_rows(stow.load, forecast.sea).is_empty() { "passes" } else { "flagged" }
+}
+
+// ## The server
+
+pub data Clients { planner: TestClient, feed: TestClient }
+
+// Adds each Voyage.
+pub fn set_up() -> Clients {
+  planner = new_planner("ann")
+  for voyage in Voyage.all {
+    expect new_voyage(planner, voyage.name, voyage.route.name) == voyage.path()
+  }
+
+  Clients { planner, feed: new_feed() }
+}
+
+// Returns what `Model.answer` should.
+pub fn Clients.send(self, request: Request) -> Text {
+  match request {
+    :stow(voyage, revision, load) => {
+      "{put_stow(@planner, voyage.path(), revision, plan_for(voyage, revision, load)).status()}"
+    }
+    :forecast(route, version, sea) => {
+      reply = post_forecast(@feed, version, sea.height_m, route.name)
+      if reply.status() >= 300 { return "{reply.status()}" }
+      "{reply.status()} {reply.int_at("rechecks_scheduled")}"
+    }
+    :close(voyage) => "{@planner.post("{voyage.path()}/close", "").status()}"
+  }
+}
+
+// Waits for the rechecks, and compares all that a planner sees with the model.
+pub fn Clients.expect_settles_as(self, model: Model) {
+  wait_for_rechecks()
+  expect stored_rechecks() == model.recheck_names()
+
+  listed = @planner.get("/voyages")
+  for at, voyage in Voyage.all.reversed() {
+    seen = @planner.get("{voyage.path()}/flags")
+    expect seen.text_at("standing") == model.standing(voyage)
+    expect listed.text_at("items.{at}.standing") == model.standing(voyage)
+    Recheck { stow, forecast } = model.shown(voyage) else {
+      expect seen.json_at("flags") == "null"
+      continue
+    }
+
+    rows =
+      List.filled_by(seen.int_at("flags.stacks.size"), i => seen.int_at("flags.stacks.{i}.row"))
+    expect rows == flagged_rows(stow.load, forecast.sea)
+    expect seen.int_at("flags.recheck.flagged_count") == rows.size
+    expect seen.text_at("flags.forecast.route") == forecast.route.name
+    expect seen.int_at("flags.forecast.version") == forecast.version
+    expect seen.json_at("flags.forecast.points.0")
+      == scenes.point_json("dateline", forecast.sea.height_m)
+
+    whole = @planner.get("/rechecks/{seen.int_at("flags.recheck.id")}")
+    expect whole.int_at("stacks.size") == Int(stow.load) + 1
+    expect whole.int_at("stacks.0.weight_kg") == marked_weight(voyage, stow.revision)
+  }
+}
+
+// ## Comparing the two
+
+type Step =
+  | stow_next(Voyage, Load)
+  | stow_first(Voyage, Load)  // After the first time, that's a repeat or a conflict.
+  | forecast(Route, Version, Sea)
+  | close(Voyage)
+  | settle
+  | crash
+
+type Steps = List<Step> where it.size <= 24
+
+fn compare(steps: [Step]) {
+  with_server(() => {
+    clients = set_up()
+    var model = Model()
+    for step in steps {
+      request: Request = match step {
+        :stow_next(voyage, load) => :stow(voyage, model.next_revision(voyage), load)
+        :stow_first(voyage, load) => :stow(voyage, 1, load)
+        :forecast(route, version, sea) => :forecast(route, version, sea)
+        :close(voyage) => :close(voyage)
+        :settle => {
+          clients.expect_settles_as(model)
+          continue
+        }
+        :crash => {
+          kill()
+          start([])
+          continue
+        }
+      }
+
+      expect clients.send(request) == model.answer(request)
+
+      // While rechecks are due, a standing may be withheld, but it's never a stale one.
+      listed = clients.planner.get("/voyages")
+      for at, voyage in Voyage.all.reversed() {
+        (seen, settled) = (listed.text_at("items.{at}.standing"), model.standing(voyage))
+        expect seen == settled or (seen == "rechecking" and settled is "passes" | "flagged")
+      }
+    }
+
+    clients.expect_settles_as(model)
+  })
+}
+
+test "the server agrees with the model" (steps: Steps) {
+  set_time_limit(5m)
+  compare(steps)
+}
+
+// Generated steps seldom give every voyage and route the same numbers, with different contents.
+test "stows and forecasts that share their numbers aren't mixed up" {
+  compare([
+    :stow_next(:aurora, :light),
+    :stow_next(:borealis, :overweight),
+    :stow_next(:corona, :tall),
+    :forecast(:pacific, 2, :calm),
+    :forecast(:suez, 2, :gale),
+    :settle,
+    :stow_next(:aurora, :tall),
+    :forecast(:pacific, 3, :gale),
+    :forecast(:suez, 4, :calm),
+    :forecast(:pacific, 1, :calm),
+    :crash,
+    :settle,
+    :close(:borealis),
+    :forecast(:pacific, 4, :calm),
+    :stow_first(:aurora, :light),
+    :stow_next(:corona, :overweight),
+  ])
+}
