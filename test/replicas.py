@@ -1,7 +1,8 @@
 #!/usr/bin/env python3
 """Runs two replicas on one database, with the largest stow and forecast that the service takes.
 
-The first replica is killed in the middle of its rechecks, and the second has to finish them.
+The first replica is killed in the middle of its rechecks, and the second has to finish them. Then
+the two are sent revisions, closings and versions that race each other.
 """
 import json
 import os
@@ -78,6 +79,44 @@ def largest_forecast(version):
     return {"route": "pacific", "version": version, "points": points}
 
 
+def race(admin, feed):
+    """In each round, one replica takes a version while the other takes every voyage's next stow."""
+    ship = {"length_m": 330, "beam_m": 48, "gm_m": 2.5, "speed_knots": 18}
+    plan = {"ship": ship, "bays": [{"number": 1, "forward_m": 0, "stacks": [largest_stack(1, 1)]}]}
+    added = [call(FIRST, "POST", "/voyages", admin, {"name": f"Racer {n}", "route": "suez"}) for n in range(6)]
+    voyages = [f"/voyages/{reply[1]['id']}" for reply in added]
+    rounds, scheduled = 30, {}
+
+    def rechecks(voyage):
+        return call(FIRST, "GET", f"{voyage}/rechecks?limit=100", admin)[1]["items"]
+
+    with ThreadPoolExecutor(8) as pool:
+        for number in range(1, rounds + 1):
+            closing = voyages[:3] if number == rounds else []
+            stowed = [voyage for voyage in voyages if voyage not in closing]
+            forecast = {"route": "suez", "version": number, "points": largest_forecast(1)["points"][:1]}
+            posted = pool.submit(call, FIRST, "POST", "/forecasts", feed, forecast)
+            stows = [pool.submit(call, SECOND, "PUT", f"{voyage}/stows/{number}", admin, plan) for voyage in stowed]
+            closings = [pool.submit(call, SECOND, "POST", f"{voyage}/close", admin) for voyage in closing]
+            assert [sent.result()[0] for sent in stows + closings] == [201] * len(stows) + [204] * len(closings)
+            scheduled[number] = posted.result()[1]["rechecks_scheduled"]
+
+    wait_until("every recheck has ended", lambda: all(r["checked_at"] for v in voyages for r in rechecks(v)))
+    pairs = [{(r["revision"], r["version"]) for r in rechecks(voyage)} for voyage in voyages]
+
+    # Whichever of a round's stow and version came first met the other's predecessor, and then they met.
+    for at, met in enumerate(pairs):
+        for number in range(1, rounds if at < 3 else rounds + 1):
+            assert (number, number) in met
+            assert number == 1 or ((number - 1, number) in met) != ((number, number - 1) in met)
+
+    # The feed was told of each voyage that was open and stowed when its version came, and no other.
+    for number in range(2, rounds + 1):
+        by_stow_first = sum((number, number - 1) in met for met in pairs)
+        by_version_first = sum((number - 1, number) in met for met in pairs)
+        assert scheduled[number] == by_stow_first + by_version_first
+
+
 def main():
     start(FIRST)
     login = {"name": "admin", "password": PASSWORD}
@@ -132,6 +171,8 @@ def main():
     assert [report["weight_kg"] for report in reports] == weights
     assert all(len(report["breaches"]) == 11 for report in reports)
     assert call(FIRST, "GET", f"/rechecks/{in_the_end[0]['id']}", admin)[1]["stacks"] == reports
+
+    race(admin, feed)
 
 
 try:

@@ -1,0 +1,75 @@
+// Requests that overlap have to be answered, and rechecked, as if they had come one at a time.
+import tasks
+import server/scenarios { set_peer }
+import ./model { Model, Request }
+import ./scenes { stored_rechecks, wait_for_rechecks, with_server }
+
+with scenarios
+
+// Returns the model after some order of the requests that gives each its answer, and ends with
+// these rechecks.
+fn in_some_order(before: Model, answered: [(Request, Text)], rechecks: [Text]) -> Model? {
+  if answered.is_empty() {
+    return if before.recheck_names() == rechecks { copy before } else { none }
+  }
+
+  for at, (request, answer) in answered {
+    var next = copy before, others = copy answered
+    others.remove(at)
+    if next.answer(request) == answer and in_some_order(next, others, rechecks) is some(after) {
+      return after
+    }
+  }
+
+  none
+}
+
+// Aurora's first stow has passed under version 1 when the requests arrive. Requests that begin at
+// once seldom overlap where it matters. So each trip to the database takes 10 ms here, and they're
+// tried in both orders, with gaps of up to seven trips between their starts.
+fn race(requests: [Request]) {
+  ordered = if each(false, true) { requests.reversed() } else { copy requests }
+  gap = 5ms * each(0..=14)
+  with_server(() => {
+    clients = model.set_up()
+    var before = Model()
+    for request in [Request.stow(:aurora, 1, :tall), :forecast(:pacific, 1, :calm)] {
+      expect clients.send(request) == before.answer(request)
+    }
+
+    wait_for_rechecks()
+    set_peer("sql", :slow(10ms))
+    answered = tasks.map_index(ordered.size, at => {
+      _ = tasks.sleep(gap * at)
+      (ordered[at], clients.send(ordered[at]))
+    })
+
+    set_peer("sql", :ok)
+    after = in_some_order(before, answered, stored_rechecks())
+    expect after is not none
+    if after is some(settled) { clients.expect_settles_as(settled) }
+  })
+}
+
+test "a later revision races a new version" {
+  race([:stow(:aurora, 2, :overweight), :forecast(:pacific, 2, :gale)])
+}
+
+test "a closing races a new version" { race([:close(:aurora), :forecast(:pacific, 2, :gale)]) }
+
+test "a closing races a later revision and a new version" {
+  race([:stow(:aurora, 2, :overweight), :close(:aurora), :forecast(:pacific, 2, :gale)])
+}
+
+test "two new versions race each other and a later revision" {
+  race([:forecast(:pacific, 3, :gale), :stow(:aurora, 2, :tall), :forecast(:pacific, 2, :calm)])
+}
+
+test "two forecasts race for one version, and two plans for one revision" {
+  race([
+    :forecast(:pacific, 2, :gale),
+    :forecast(:pacific, 2, :calm),
+    :stow(:aurora, 2, :light),
+    :stow(:aurora, 2, :overweight),
+  ])
+}
