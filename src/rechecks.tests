@@ -1,7 +1,7 @@
 import tasks
 import server/scenarios { kill, start, wait }
 import server/test_db
-import ./samples { two_stacks }
+import ./samples { plan_of, stack, two_stacks }
 import ./scenes {
   new_feed, new_planner, new_voyage, post_forecast, put_stow, stored_rechecks, wait_for_rechecks,
   with_server,
@@ -79,6 +79,32 @@ test "whatever fails, each version is rechecked once, and the newest is shown" {
     expect stored_rechecks() == ["1/1@1", "1/1@2"]
     seen = ann.get("{voyage}/flags")
     expect seen.text_at("standing") == "flagged" and seen.int_at("flags.forecast.version") == 2
+  })
+}
+
+test "whatever fails as a stow is replaced, the voyage never passes on the old one's result" {
+  set_time_limit(10m)
+  with_server(() => {
+    (ann, feed) = (new_planner("ann"), new_feed())
+    voyage = new_voyage(ann, "Aurora")
+    _ = put_stow(ann, voyage, 1, two_stacks())
+    _ = post_forecast(feed, 1, 1.0)
+    wait_for_rechecks()
+
+    overweight = plan_of([stack(1, [90_000, 90_000])])
+    simulate(() => {
+      _ = put_stow(ann, voyage, 2, overweight)
+      wait(1s)
+    })
+
+    before_retry = ann.get("{voyage}/flags")
+    was_saved = before_retry.int_at("voyage.revision") == 2
+    expect (before_retry.text_at("standing") == "passes") == not was_saved
+    expect put_stow(ann, voyage, 2, overweight).status() == if was_saved { 204 } else { 201 }
+
+    wait_for_rechecks()
+    expect stored_rechecks() == ["1/1@1", "1/2@1"]
+    expect ann.get("{voyage}/flags").text_at("standing") == "flagged"
   })
 }
 
