@@ -69,6 +69,65 @@ test "the forces on each level balance" (parts: StackParts, ship: Ship, point: s
   }
 }
 
+// Returns the height of the top of a tier above the foot of the stack.
+fn top_m(tower: Stack, tier: Int) -> F64 { tower.boxes[..tier].sum(box => box.height_m) }
+
+test "each box is loaded by its own weight, at its own centre" (
+  parts: StackParts,
+  forward_m: Forward,
+  ship: Ship,
+  point: sea.Point,
+) {
+  (tower, moving) = (fitted_stack(1, parts), motion.in_sea(ship, point))
+  loads = box_loads(forward_m, tower, moving)
+  expect loads.size == tower.boxes.size
+  for at, box in tower.boxes {
+    z = tower.base_m + (top_m(tower, at) + top_m(tower, at + 1)) / 2.0
+    felt = moving.acceleration_at(Vec3 { x: forward_m, y: tower.starboard_m, z })
+    tonnes = F64(box.weight_kg) / 1000.0
+    expect is_near(loads[at].x, felt.x * tonnes)
+      and is_near(loads[at].y, felt.y * tonnes)
+      and is_near(loads[at].z, felt.z * tonnes)
+  }
+}
+
+// The code adds up shears from the top down. This cuts the stack at the foot of each tier, and
+// takes moments of all that acts above the cut. The rods' tensions are checked by the balance
+// above.
+test "each tier's racking and corner post agree with plain statics" (
+  parts: StackParts,
+  ship: Ship,
+  point: sea.Point,
+) {
+  tower = fitted_stack(1, parts)
+  loads = box_loads(50.0, tower, motion.in_sea(ship, point))
+  found = at_one_end(tower, loads, each(door_end_stiffness, closed_end_stiffness))
+  expect found.racking.size == loads.size and found.corner_post.size == loads.size
+  for cut in 0..loads.size {
+    var down = 0.0, end_shear = 0.0, side_shear = 0.0, end_moment = 0.0, side_moment = 0.0
+    for at in cut..loads.size {
+      lever_m = (top_m(tower, at) + top_m(tower, at + 1)) / 2.0 - top_m(tower, cut)
+      share = if at == cut { 0.25 } else { 0.5 }  // Half of a box's own load goes in at its foot.
+      down += loads[at].z / 4.0
+      end_shear += loads[at].y * share
+      side_shear += loads[at].x * share
+      end_moment += loads[at].y / 2.0 * lever_m
+      side_moment += loads[at].x / 2.0 * lever_m
+    }
+
+    for rod, rods in tower.lashings {
+      if rods.tier <= cut { continue }
+      across = found.lashings[rod] * rods.angle_deg.to_radians().cos()
+      down += found.lashings[rod] * rods.angle_deg.to_radians().sin()
+      end_shear -= across
+      end_moment -= across * (top_m(tower, rods.tier) - top_m(tower, cut))
+    }
+
+    expect is_near(found.racking[cut], max(end_shear.abs(), side_shear))
+    expect is_near(found.corner_post[cut], down + end_moment.abs() / 2.26 + side_moment / 5.85)
+  }
+}
+
 test "the largest stack in the worst sea still has forces that are numbers" {
   ship = Ship { length_m: 30.0, beam_m: 5.0, gm_m: each(0.05, 30.0), speed_knots: each(0.0, 50.0) }
   tower = Stack {

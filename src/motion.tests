@@ -44,6 +44,15 @@ test "a sea from port does what one from starboard does" (ship: Ship, one: sea.P
   expect is_near(a.x, b.x) and is_near(a.y, b.y) and is_near(a.z, b.z)
 }
 
+test "a box aft or to port feels what one forward or to starboard does" (
+  ship: Ship,
+  one: sea.Point,
+) {
+  motion = in_sea(ship, one)
+  mirrored = Vec3 { x: each(100.0, -100.0), y: each(20.0, -20.0), z: 30.0 }
+  expect motion.acceleration_at(mirrored) == motion.acceleration_at(high_on_the_bow)
+}
+
 test "higher waves never accelerate a box less" (
   ship: Ship,
   low: sea.Point,
