@@ -20,6 +20,13 @@ import ./stows
 import ./voyages
 
 fn add_routes(edit router: http.Router<Text>) {
+  // Only these two routes are open to someone who hasn't signed in.
+  claim before http.Router.adds(_, route, _) {
+    route.entry is :credential | :staff
+      or route.text == "POST /login"
+      or route.text == "GET /healthz"
+  }
+
   accounts.add_routes(edit router)
   feed_keys.add_routes(edit router)
   forecasts.add_routes(edit router)

@@ -1,6 +1,7 @@
 import json
 import server/access_test { Customer }
-import server/scenarios
+import server/scenarios { anonymous, wait }
+import server/two_worlds
 import ./samples { lashing, plan_of, stack }
 import ./scenes {
   logged_in, new_feed, new_planner, new_voyage, post_forecast, put_stow, wait_for_rechecks,
@@ -20,6 +21,13 @@ fn set_up_planner(name: Str) -> Customer {
   change = json.object().put("old_password", password).put("new_password", "{password}!").finish()
   expect new_planner("{name}2").post("/password", change).status() == 200
 
+  (removed_planner, revoked_feed) = (new_planner("{name}3"), new_feed())
+  for list in ["/planners", "/feed-keys"] {
+    items = admin.get(list)
+    newest = items.text_at("items.{items.int_at("items.size") - 1}.id")
+    expect admin.delete("{list}/{newest}").status() == 204
+  }
+
   Customer {
     people: [admin, planner, feed],
     refused: [
@@ -28,6 +36,8 @@ fn set_up_planner(name: Str) -> Customer {
       (planner, "/planners/*"),
       (planner, "/feed-keys/*"),
       (admin, "/forecasts"),
+      (removed_planner, "/* except /login /healthz"),
+      (revoked_feed, "/* except /login /healthz"),
     ],
   }
 }
@@ -36,4 +46,25 @@ fn set_up_planner(name: Str) -> Customer {
 test "the feed, planners and admins each keep to their own routes" {
   set_time_limit(5m)
   access_test.run(with_server, set_up_planner, [:shared("/*")])
+}
+
+// The feed's receipt counts the stows on a route, so it's only what's in one that's kept from it.
+test "neither the feed nor a stranger can tell what's in a stow, or whether it passed" {
+  set_time_limit(5m)
+  two_worlds.run(with_server, worlds => {
+    (ann, feed) = (new_planner("ann"), new_feed())
+    voyage = new_voyage(ann, "Aurora")
+    _ = worlds.secretly_either(
+      owner: ann,
+      outsiders: [feed, anonymous()],
+      () => put_stow(ann, voyage, 1, plan_of([stack(1, [9_000])])),
+      () => put_stow(ann, voyage, 1, plan_of([stack(1, [90_000, 90_000]), stack(2, [9_000])])),
+    )
+
+    // A new version, a repeat and a conflict, and then one more once there are results.
+    for (version, height_m) in [(1, 9.0), (1, 9.0), (1, 2.0), (2, 2.0)] {
+      _ = post_forecast(feed, version, height_m)
+      wait(5s)
+    }
+  })
 }
