@@ -1,5 +1,5 @@
 import tasks
-import server/scenarios { kill, start, wait }
+import server/scenarios { checkpoint, kill, set_peer, start, wait }
 import server/test_db
 import ./samples { plan_of, stack, two_stacks }
 import ./scenes {
@@ -140,5 +140,31 @@ test "a server comes back from a power loss though its connections are reset as 
     )
 
     expect ann.get("{voyage}/flags").status() == 200
+  })
+}
+
+// A replay's faults land elsewhere once a start takes more or fewer trips to the database, as it
+// does after a new migration. So this one resets the connections at each point of a start in turn.
+test "a server starts, at whatever moment its connections are reset" {
+  last_trip = 70
+  trip = each(1..=last_trip)
+  with_server(() => {
+    kill()
+    set_peer("sql", :slow(10ms))
+    (since, began) = (checkpoint(), Clock.monotonic())
+    _ = tasks.map_index(2, i => if i == 0 {
+      start([])
+
+      // If this fails, the last reset came too early to cover all of a start, so raise `last_trip`.
+      expect trip < last_trip or Clock.monotonic() - began < 10ms * last_trip
+    } else {
+      _ = tasks.sleep(10ms * trip)
+      set_peer("sql", :down, optional: true)
+      _ = tasks.sleep(1ms)
+      set_peer("sql", :ok)
+    })
+
+    expect since.exit_codes().is_empty()
+    _ = new_planner("ann")
   })
 }
