@@ -145,6 +145,7 @@ pub fn in_stack(forward_m: Forward, stack: Stack, moving: Motion) -> Forces {
   spec at_door = at_one_end(stack, box_loads(forward_m, stack, moving), door_end_stiffness)
   spec at_closed = at_one_end(stack, box_loads(forward_m, stack, moving), closed_end_stiffness)
   claim result.fits(stack)
+  claim at_door.racking.size == stack.boxes.size and at_door.corner_post.size == stack.boxes.size
   claim is_largest(result.racking, at_door.racking, at_closed.racking)
   claim is_largest(result.corner_post, at_door.corner_post, at_closed.corner_post)
   claim result.lashings_kn.size == stack.lashings.size
