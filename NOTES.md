@@ -14,6 +14,9 @@
 - **Is a version that arrives late still rechecked?** Yes, though a higher one stays the one shown.
   The feed numbers the versions, so one that it numbers too high by mistake hides all lower ones,
   until it carries on from that number.
+- **May the feed know how many voyages are stowed?** Its receipt counts the rechecks that it caused,
+  and so the open, stowed voyages on the route. We take rule 7 to cover what's in a stow, and its
+  results, but not that count.
 - **Are stacks in the hold covered?** Every stack is treated as standing free on deck. Cell guides
   aren't modelled.
 
@@ -46,4 +49,5 @@
   in that order, with no gaps. A stack or a stow may be empty.
 - A stow has at most 100 bays of 40 stacks, each with 15 boxes and 8 lashings. A forecast has 1 to 200
   points, each at a different waypoint.
-- Stows, forecasts and results are kept for good.
+- Stows, forecasts and results are kept for good. The database refuses to delete one even by hand, so
+  clearing out old ones takes a migration that drops that rule.

@@ -78,19 +78,41 @@ voyages and rechecks come in pages, which take `limit`, and the last page's `nex
 **Proved,** of the reports that a recheck computes, for any stow and forecast:
 - Every stack has a report, whose weight is the sum of its boxes' weights.
 - A stack passes if and only if its weight and its reported forces are all within their limits. No
-  reported force is lower than the model's at any point of the forecast.
-- A flagged stack names every force that's over its limit, with that limit, and names no other.
+  reported force is lower than the model's, in any tier or at any point of the forecast.
+- A flagged stack names every force that's over its limit, once, with that limit, and names no other.
+- A flag for a force is in kN. It names a waypoint and a tier where the model gives just that force,
+  rounded up, and for a lashing, that lashing's own tier. A flag for a weight is in kg, with no place.
 
-It's also proved that a voyage's standing is `passes` only if the result that was found for it has no
-flags, and is for the newest version that was found. Finding those two is only tested.
+**Proved,** of whichever rows the database returns:
+- A recheck's job either fails, or hands on all of those reports for the stow and the forecast that it
+  read.
+- A voyage is `passes` or `flagged` just when it's open and stowed, and its result is for its newest
+  version. It's `passes` if that result's flagged count is 0, and otherwise `flagged`.
+- The flags shown are all of that same result's stacks that failed, and none that passed.
 
-**Checked by the database, on every write:** a stow has at most one recheck for each version, and a
-stow, a forecast or a saved result is never altered.
+It's also proved that every route but `POST /login` and `GET /healthz` is declared as needing a
+sign-in. That the server library then asks for one is taken on trust, and tested.
+
+The proofs stop at the SQL and the JSON. They don't show that a statement finds or saves the right
+rows, that a recheck ever ends, or that the model's formulas are right.
+
+**Checked by the database, on every write,** whichever program sends it:
+- A stow has at most one recheck for each version. A forecast is only saved with a recheck for the
+  latest stow of each open voyage on its route, and a stow with one for its route's newest forecast.
+- A recheck is only added for an open voyage's latest stow, under a forecast for its own route.
+- A stow, a forecast or a recheck is never deleted. Nor is it altered, but to save a recheck's result,
+  once. So no result replaces another.
+- A voyage's revision is that of its latest stow, and never goes back. Its route never changes, and
+  once it's closed it isn't reopened or stowed again.
+- A result's flagged count is the number of its stacks that failed.
 
 **Only tested:**
-- That each recheck is scheduled, and is finished and saved despite retries, races and crashes. That's
-  simulated, and also run on two real replicas with the largest stow and forecast.
-- That the result shown is the highest version's, with its own forecast and all of its flagged stacks.
-- The model's accelerations and forces, against cases worked out separately and a balance of forces,
-  and the tier and the waypoint that a flag names.
-- Who may call each route.
+- That each recheck is finished and saved despite retries and crashes. That's simulated, and also run
+  on two real replicas with the largest stow and forecast.
+- That a recheck reads its own stow and forecast and saves what it computed, and that the result shown
+  is the highest version's for the latest stow, with its own forecast. The server is compared with a
+  plain model of it for those, which also shows that valid requests are accepted.
+- That stows, closings and forecasts which overlap end as if they had come one at a time.
+- The model's accelerations, against cases worked out separately, and its forces, against plain statics.
+- Which of the feed, a planner and an admin may call each route, and that neither the feed nor a
+  stranger can tell what's in a stow.
