@@ -22,6 +22,19 @@ test "only an admin who gives their password gets a key" {
   })
 }
 
+test "an admin who missed the reply to a revocation, and sends it again, is told that it worked" {
+  with_server(() => {
+    _ = new_feed()
+    admin = logged_in("admin")
+    key = "/feed-keys/{admin.get("/feed-keys").text_at("items.0.id")}"
+    for _ in 0..2 {
+      expect admin.with_header("idempotency-key", "revoke-1").delete(key).status() == 204
+    }
+
+    expect admin.with_header("idempotency-key", "revoke-2").delete(key).status() == 404
+  })
+}
+
 test "a key can't do what a planner or an admin does" {
   with_server(() => {
     feed = new_feed()
