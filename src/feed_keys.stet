@@ -40,9 +40,11 @@ data FeedKeys is Json { items: List<Key> }
 fn list_keys(_: Admin) -> FeedKeys { FeedKeys { items: api_keys_sql.list_device_keys(feed_id) } }
 
 fn revoke_key(admin: Admin, request: Request, id: Str) -> Response {
-  // The library takes an unknown id quietly, and an admin who mistyped one would think it revoked.
-  if not api_keys_sql.list_device_keys(feed_id).any(key => key.id == id) { fail error.not_found() }
+  is_listed = api_keys_sql.list_device_keys(feed_id).any(key => key.id == id)
   idempotency_sql.write(request, http.caller_of_staff(admin), tx => {
+    // The library takes an unknown id quietly, and an admin who mistyped one would think it
+    // revoked. It's refused in here, which a repeat skips, since by then its key is gone.
+    if not is_listed { fail error.not_found() }
     api_keys_sql.revoke_device_keys(edit tx, feed_id, id)
     http.empty(204)
   })
