@@ -74,6 +74,10 @@ ahead. src/plan.stet and src/sea.stet have each number's range.
 A standing is `no_stow`, `no_forecast`, `rechecking`, `flagged`, `passes` or `closed`. The lists of
 voyages and rechecks come in pages, which take `limit`, and the last page's `next` as `after`.
 
+If a write to voyages, planners or feed keys gets no reply, send it again under the same
+`idempotency-key` header. It's done once, and the repeat gets the first reply, or 409 `already_done`
+if the request had a password. A stow or a forecast needs no such header.
+
 ## What's proved, and what isn't
 **Proved,** of the reports that a recheck computes, for any stow and forecast:
 - Every stack has a report, whose weight is the sum of its boxes' weights.
@@ -103,8 +107,9 @@ rows, that a recheck ever ends, or that the model's formulas are right.
 - A stow, a forecast or a recheck is never deleted. Nor is it altered, but to save a recheck's result,
   once. So no result replaces another.
 - A voyage's revision is that of its latest stow, and never goes back. Its route never changes, and
-  once it's closed it isn't reopened or stowed again.
-- A result's flagged count is the number of its stacks that failed.
+  once it's closed it isn't reopened or given a later stow.
+- A result's flagged count is the number of its stacks that failed. The database doesn't compare those
+  stacks with the stow's, so a result with none, written by hand, would show as a pass.
 
 **Only tested:**
 - That each recheck is finished and saved despite retries and crashes. That's simulated, and also run
@@ -113,6 +118,7 @@ rows, that a recheck ever ends, or that the model's formulas are right.
   is the highest version's for the latest stow, with its own forecast. The server is compared with a
   plain model of it for those, which also shows that valid requests are accepted.
 - That stows, closings and forecasts which overlap end as if they had come one at a time.
+- That a write which is sent twice is done once, and that both replies say so.
 - The model's accelerations, against cases worked out separately, and its forces, against plain statics.
 - Which of the feed, a planner and an admin may call each route, and that neither the feed nor a
   stranger can tell what's in a stow.
