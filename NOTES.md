@@ -1,9 +1,6 @@
 # Notes
 
 ## Open questions about the spec
-- **Which formulas?** The spec names no class society's rules. The service uses a simple model of its
-  own, which leaves out wind, parametric roll, green water and corner lift-off. A naval architect
-  should judge it before anyone sails on its word.
 - **Should a corner that lifts be flagged?** Only the push on a corner post is checked, so a tall,
   light stack can pass with nothing but its twistlocks holding it down. On the README's ship, ten
   5-tonne boxes with no lashings pass in a 9 m, 14 s sea at 45 degrees, though the model's own loads
@@ -13,30 +10,6 @@
   point, such as a calm with a period of 0. A new voyage can pass on a forecast that's months old.
   Only `received_at` shows that, and the list of voyages doesn't have it. The alternative is a `stale`
   standing, after an age that the owner chooses.
-- **What is a wave's heading measured from?** We take it from the ship's course, as seakeeping tables
-  do: 0 is a following sea, 90 a beam sea and 180 a head sea. A feed that has compass bearings has to
-  convert them.
-- **Which stows does a forecast affect?** We take it to be the latest stow of each open voyage on the
-  forecast's route. Every point of the forecast counts, even one that the ship has passed.
-- **May a stow change once it has been rechecked?** A change would leave its results out of date, and
-  a second recheck would break "exactly once". So a change is a new stow, with the next revision.
-- **Is a version that arrives late still rechecked?** Yes, though a higher one stays the one shown.
-- **Can a wrong version be withdrawn?** No. One that the feed numbers too high hides all lower ones, so
-  a calm one keeps a voyage at `passes` through a later gale, until the feed carries on from that
-  number. After the highest, 2^53 - 1, it can't, and the voyages have to be made again on a new route.
-  Revoking a stolen key doesn't undo that. The alternative is to let an admin withdraw a version,
-  which would be an exception to rule 2.
-- **May the feed know how many voyages are stowed?** Its receipt counts the rechecks that it caused,
-  and so the open, stowed voyages on the route. We take rule 7 to cover what's in a stow, and its
-  results, but not that count.
-- **Are stacks in the hold covered?** Every stack is treated as standing free on deck. Cell guides
-  aren't modelled, and a stow is refused if a stack's foot is below the waterline. If a planner leaves
-  such stacks out, their weights aren't checked.
-- **What if an admin leaves?** No route removes an admin, even for another admin, so they can go on
-  changing stows and issuing feed keys. The alternative is a higher role that may remove them.
-- **Are names that look alike the same?** Voyages' names are compared exactly, so "Aurora", "aurora"
-  and "Aurora " can all be open at once, as can two encodings of "Málaga". The alternative is to
-  ignore case, spacing and encoding.
 
 ## Rules that must always hold
 1. Each stow is rechecked exactly once per forecast version, even after retries or a replica's crash.
@@ -47,12 +20,31 @@
    that produced it.
 6. A stow that hasn't been checked against its newest forecast never looks as if it had passed.
 7. Only the shore feed posts forecasts, and only planners see or change stows.
+8. There's always an admin left, even when two remove each other at once.
 
 ## Other rules
 - All planners share all voyages. An admin is a planner too. Admins come only from `ADMIN_NAME` and
   `ADMIN_PASSWORD`.
+- An admin may remove any other admin, but not themselves. A start with a removed admin's name in
+  `ADMIN_NAME` doesn't bring them back.
 - Any feed key may post for any route, and works until it's revoked.
-- Two open voyages can't have one name. A voyage's route can't be changed, and closing it is final.
+- The forces come from a simple model of the service's own, which leaves out wind, parametric roll,
+  green water and corner lift-off.
+- Every stack is treated as standing free on deck. Cell guides aren't modelled, and a stow is refused
+  if a stack's foot is below the waterline.
+- A wave's heading is measured from the ship's course, so a feed that has compass bearings has to
+  convert them.
+- A forecast affects the latest stow of each open voyage on its route. Every point of it counts, even
+  one that the ship has passed.
+- A stow never changes. An edit is a new stow, with the next revision.
+- A version that arrives late is still rechecked, though a higher one stays the one shown.
+- The feed numbers the versions, and none can be withdrawn. One that's numbered too high hides all
+  lower ones, until the feed carries on from that number. After the highest, 2^53 - 1, it can't, and
+  the voyages have to be made again on a new route.
+- The feed's receipt counts the rechecks that it caused, and so the open, stowed voyages on the route.
+  Rule 7 covers what's in a stow, and its results, but not that count.
+- Two open voyages can't have one name. Names are compared exactly, so "Aurora", "aurora" and "Aurora "
+  can all be open at once. A voyage's route can't be changed, and closing it is final.
 - A route is named in lower-case letters, digits and hyphens, and needn't be registered. So a
   voyage whose route is misspelled stays at `no_forecast`, and a forecast whose route is misspelled
   gets `rechecks_scheduled: 0`.

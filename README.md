@@ -4,6 +4,8 @@ An HTTP service on Postgres that stores voyages' stows. Whenever the shore feed 
 of a route's sea-state forecast, it rechecks the stow of each open voyage on that route, and flags the
 stacks that exceed their limits. Any number of replicas can share the database.
 
+**Only stacks on deck are covered.** Nothing in the hold is checked, not even its weight.
+
 The forces come from a simple model, which src/motion.stet and src/forces.stet describe. **No class
 society has approved it.** NOTES.md says what it leaves out.
 
