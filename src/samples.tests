@@ -21,6 +21,12 @@ pub fn stack(row: RowNumber, weights_kg: [BoxWeight], take lashings: List<Lashin
   Stack { row, starboard_m: 10.0, base_m: 18.0, limits, boxes, lashings }
 }
 
+// Ten boxes of 5 tonnes, which are well within the limits on weight, racking and the corner post.
+pub fn light_stack(take lashings: List<Lashing> = []) -> Stack {
+  boxes = List.filled_by(10, at => Container { tier: at + 1, weight_kg: 5_000, height_m: 2.59 })
+  Stack { ..stack(2, []), boxes, lashings }
+}
+
 pub fn plan_of(take stacks: List<Stack>) -> Plan {
   Plan { ship, bays: [Bay { number: 14, forward_m: 100.0, stacks }] }
 }
