@@ -1,7 +1,8 @@
 import ./motion { Swing }
-import ./plan { Container, Ship }
+import ./plan { Container, Plan, Ship }
+import ./report
 import ./sea
-import ./samples { StackParts, fitted_stack, is_near, lashing, stack }
+import ./samples { StackParts, fitted_stack, is_near, lashing, plan_of, stack }
 
 // Every box feels gravity and this much more, wherever it is.
 fn steady(along: F64, across: F64) -> Motion {
@@ -91,9 +92,39 @@ test "each box is loaded by its own weight, at its own centre" (
   }
 }
 
-// The code adds up shears from the top down. This cuts the stack at the foot of each tier, and
-// takes moments of all that acts above the cut. The rods' tensions are checked by the balance
-// above.
+// In kN, at one end of the stack. `pressing` is the load on each post before it tips.
+data Cut { racking: F64, pressing: F64, tipping: F64 }
+
+// The code adds up shears from the top down. This cuts the stack at the foot of a tier, counted
+// from 0, and takes moments of all that acts above the cut. The rods' tensions are checked by the
+// balance above.
+fn cut_through(tower: Stack, loads: [Vec3], tensions: [F64], cut: Int) -> Cut {
+  var down = 0.0, end_shear = 0.0, side_shear = 0.0, end_moment = 0.0, side_moment = 0.0
+  for at in cut..loads.size {
+    lever_m = (top_m(tower, at) + top_m(tower, at + 1)) / 2.0 - top_m(tower, cut)
+    share = if at == cut { 0.25 } else { 0.5 }  // Half of a box's own load goes in at its foot.
+    down += loads[at].z / 4.0
+    end_shear += loads[at].y * share
+    side_shear += loads[at].x * share
+    end_moment += loads[at].y / 2.0 * lever_m
+    side_moment += loads[at].x / 2.0 * lever_m
+  }
+
+  for rod, rods in tower.lashings {
+    if rods.tier <= cut { continue }
+    across = tensions[rod] * rods.angle_deg.to_radians().cos()
+    down += tensions[rod] * rods.angle_deg.to_radians().sin()
+    end_shear -= across
+    end_moment -= across * (top_m(tower, rods.tier) - top_m(tower, cut))
+  }
+
+  Cut {
+    racking: max(end_shear.abs(), side_shear),
+    pressing: down,
+    tipping: end_moment.abs() / 2.26 + side_moment / 5.85,
+  }
+}
+
 test "each tier's racking and corner post agree with plain statics" (
   parts: StackParts,
   ship: Ship,
@@ -104,28 +135,51 @@ test "each tier's racking and corner post agree with plain statics" (
   found = at_one_end(tower, loads, each(door_end_stiffness, closed_end_stiffness))
   expect found.racking.size == loads.size and found.corner_post.size == loads.size
   for cut in 0..loads.size {
-    var down = 0.0, end_shear = 0.0, side_shear = 0.0, end_moment = 0.0, side_moment = 0.0
-    for at in cut..loads.size {
-      lever_m = (top_m(tower, at) + top_m(tower, at + 1)) / 2.0 - top_m(tower, cut)
-      share = if at == cut { 0.25 } else { 0.5 }  // Half of a box's own load goes in at its foot.
-      down += loads[at].z / 4.0
-      end_shear += loads[at].y * share
-      side_shear += loads[at].x * share
-      end_moment += loads[at].y / 2.0 * lever_m
-      side_moment += loads[at].x / 2.0 * lever_m
-    }
-
-    for rod, rods in tower.lashings {
-      if rods.tier <= cut { continue }
-      across = found.lashings[rod] * rods.angle_deg.to_radians().cos()
-      down += found.lashings[rod] * rods.angle_deg.to_radians().sin()
-      end_shear -= across
-      end_moment -= across * (top_m(tower, rods.tier) - top_m(tower, cut))
-    }
-
-    expect is_near(found.racking[cut], max(end_shear.abs(), side_shear))
-    expect is_near(found.corner_post[cut], down + end_moment.abs() / 2.26 + side_moment / 5.85)
+    expected = cut_through(tower, loads, found.lashings, cut)
+    expect is_near(found.racking[cut], expected.racking)
+    expect is_near(found.corner_post[cut], expected.pressing + expected.tipping)
   }
+}
+
+// Returns the hardest pull on any twistlock, at either end of any tier, or 0 if none is pulled.
+fn hardest_pull(forward_m: Forward, tower: Stack, moving: Motion) -> F64 {
+  loads = box_loads(forward_m, tower, moving)
+  var hardest = 0.0
+  for frame in [door_end_stiffness, closed_end_stiffness] {
+    tensions = at_one_end(tower, loads, frame).lashings
+    for cut in 0..loads.size {
+      var holding = 0.0
+      for at in cut..loads.size {
+        at_rest = 9.81 * F64(tower.boxes[at].weight_kg) / 1000.0
+        from_motion = loads[at].z - at_rest
+        holding += (at_rest - from_motion) / 4.0
+      }
+
+      hardest = max(hardest, cut_through(tower, loads, tensions, cut).tipping - holding)
+    }
+  }
+
+  hardest
+}
+
+// It starts from the loads, and not from the forces that the code chooses to report.
+test "a stack is flagged for lift just when a twistlock is pulled past its rating on the route" (
+  parts: StackParts,
+  ship: Ship,
+  one: sea.Point,
+  other: sea.Point,
+) {
+  tower = fitted_stack(1, parts)
+  stow = Plan { ..plan_of([tower]), ship }
+  points: sea.Points = [sea.Point { ..one, waypoint: "a" }, sea.Point { ..other, waypoint: "b" }]
+  pulls = points.map(point => {
+    hardest_pull(stow.bays[0].forward_m, tower, motion.in_sea(ship, point))
+  })
+
+  pull = max(pulls[0], pulls[1])
+  found = report.check_stow(stow, points)[0]
+  expect not found.passes or pull <= 250.0
+  expect found.breaches.any(breach => breach.force.name == "lift") == (pull > 250.0)
 }
 
 test "the largest stack in the worst sea still has forces that are numbers" {
