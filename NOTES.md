@@ -1,10 +1,6 @@
 # Notes
 
 ## Open questions about the spec
-- **Should a corner that lifts be flagged?** Only the push on a corner post is checked, so a tall,
-  light stack can pass with nothing but its twistlocks holding it down. On the README's ship, ten
-  5-tonne boxes with no lashings pass in a 9 m, 14 s sea at 45 degrees, though the model's own loads
-  lift a corner with over 300 kN. Checking that would take a new limit on every stack.
 - **How long does a pass last?** For now, until a higher version is accepted for the route. So a voyage
   stays at `passes` if the feed goes quiet, misspells the route, or has a forecast refused for one bad
   point, such as a calm with a period of 0. A new voyage can pass on a forecast that's months old.
@@ -15,7 +11,8 @@
 1. Each stow is rechecked exactly once per forecast version, even after retries or a replica's crash.
 2. A result for an older version never replaces one for a newer version.
 3. A stack's reported weight equals the sum of its boxes' weights.
-4. No stack passes whose weight, or any force on it, exceeds its limit.
+4. No stack passes whose weight, or any force on it, exceeds its limit. That includes the lift at a
+   corner, in every new recheck.
 5. Every flagged stack names the force and the limit that it broke, and is shown with the forecast
    that produced it.
 6. A stow that hasn't been checked against its newest forecast never looks as if it had passed.
@@ -28,8 +25,8 @@
 - An admin may remove any other admin, but not themselves. A start with a removed admin's name in
   `ADMIN_NAME` doesn't bring them back.
 - Any feed key may post for any route, and works until it's revoked.
-- The forces come from a simple model of the service's own, which leaves out wind, parametric roll,
-  green water and corner lift-off.
+- The forces come from a simple model of the service's own, which leaves out wind, parametric roll
+  and green water.
 - Every stack is treated as standing free on deck. Cell guides aren't modelled, and a stow is refused
   if a stack's foot is below the waterline.
 - A wave's heading is measured from the ship's course, so a feed that has compass bearings has to
@@ -55,6 +52,12 @@
   fails is tried again without end, and one whose replica dies is taken over in about 20 seconds.
 - Forces are rounded up to a whole kN, and a force or a weight that equals its limit passes. A flag
   gives each force once, where it's worst. One racking limit serves a box's ends and its sides.
+- The lift at the foot of a tier, at each end, is the tipping force that the corner post takes, less a
+  quarter of the downward load of that box and those above it. There the ship's vertical motion
+  lightens the boxes by as much as it weighs them down for the corner post, and the rods' downward
+  pull doesn't count. It's never reported below 0.
+- Breaches are listed as weight, racking, corner post, lift and lashings. Of tiers that tie, a breach
+  names the lowest, and of waypoints, the first.
 - Tiers count from 1 at the bottom of each stack, and not from 82 as on a bay plan. Boxes are listed
   in that order, with no gaps. A stack or a stow may be empty.
 - A stow has at most 100 bays of 40 stacks, each with 15 boxes and 8 lashings. A forecast has 1 to 200

@@ -47,11 +47,11 @@ sleep 2
 curl -s $url/voyages/$id/flags -H "$planner" | jq -c '.standing, .flags.stacks[].breaches'
 ```
 
-That prints the feed's receipt, the voyage's standing, and the force and the limit that the stack broke:
+That prints the feed's receipt, the voyage's standing, and the forces and the limits that the stack broke:
 
     {"version":1,"newest_version":1,"rechecks_scheduled":1}
     "flagged"
-    [{"force":"corner_post","value":1018,"limit":848,"unit":"kn","tier":1,"waypoint":"aleutians"}]
+    [{"force":"corner_post","value":1018,"limit":848,"unit":"kn","tier":1,"waypoint":"aleutians"},{"force":"lift","value":329,"limit":250,"unit":"kn","tier":1,"waypoint":"aleutians"}]
 
 A stack's place is in metres forward of midships, to starboard of the centreline and above the
 waterline. A lashing is a crossed pair of rods at each end of the stack, which hold the top of the box

@@ -3,19 +3,22 @@
 // Each end of the stack is a column of frames that shear like springs, and each lashing is a spring
 // from the top of its box to the deck. They share the load by their stiffness. A box's mass is at
 // its centre, so each of its corners carries an eighth.
-import ./motion { Motion, Vec3 }
+//
+// A stack that tips presses on one corner post, and lifts the opposite one off its twistlock.
+import ./motion { Motion, Vec3, gravity }
 import ./plan { Forward, Lashing, Stack }
 
 // The largest force of one kind, and the tier that it's in, which is 0 if the stack is empty.
 pub data Largest { kn: Int, tier: Int }
 
 // Each is rounded up to a whole kN. `lashings_kn` is in the order of the stack's lashings.
-pub data Forces { racking: Largest, corner_post: Largest, lashings_kn: List<Int> }
+pub data Forces { racking: Largest, corner_post: Largest, lift: Largest, lashings_kn: List<Int> }
 
 // A force is never placed in a tier that the stack doesn't have.
 pub spec fn Forces.fits(self, stack: Stack) -> Bool {
   (@racking.kn == 0 or 1 <= @racking.tier <= stack.boxes.size)
     and (@corner_post.kn == 0 or 1 <= @corner_post.tier <= stack.boxes.size)
+    and (@lift.kn == 0 or 1 <= @lift.tier <= stack.boxes.size)
 }
 
 // In kN/mm. The door end gives more, so it loads its lashings most. The closed end racks most.
@@ -74,7 +77,7 @@ fn sway(stack: Stack, loads: [Vec3], frame_stiffness: F64) -> List<F64> {
 }
 
 // In kN, for each tier and each lashing.
-data EndForces { racking: List<F64>, corner_post: List<F64>, lashings: List<F64> }
+data EndForces { racking: List<F64>, corner_post: List<F64>, lift: List<F64>, lashings: List<F64> }
 
 fn at_one_end(stack: Stack, loads: [Vec3], frame_stiffness: F64) -> EndForces {
   moved = sway(stack, loads, frame_stiffness)
@@ -87,6 +90,7 @@ fn at_one_end(stack: Stack, loads: [Vec3], frame_stiffness: F64) -> EndForces {
   }
 
   var racking = List.filled(loads.size, 0.0), corner_post = List.filled(loads.size, 0.0)
+  var lift = List.filled(loads.size, 0.0), lightened = 0.0
   var above = Vec3 { x: 0.0, y: 0.0, z: 0.0 }, pulled = 0.0, end_moment = 0.0, side_moment = 0.0
   for at, load in reverse loads {
     end_shear = frame_stiffness * (moved[at + 1] - moved[at])
@@ -99,9 +103,14 @@ fn at_one_end(stack: Stack, loads: [Vec3], frame_stiffness: F64) -> EndForces {
     side_moment += side_shear * stack.boxes[at].height_m
     tipping = end_moment.abs() / post_width_m + side_moment / post_length_m
     corner_post[at] = above.z / 4.0 + pulled + tipping
+
+    // For the post that lifts, the ship's motion takes as much off a box's weight as it added.
+    weight = gravity * F64(stack.boxes[at].weight_kg) / 1000.0
+    lightened += weight - (load.z - weight)
+    lift[at] = max(tipping - lightened / 4.0, 0.0)
   }
 
-  EndForces { racking, corner_post, lashings }
+  EndForces { racking, corner_post, lift, lashings }
 }
 
 // Limits are whole numbers, so rounding up never changes whether a force is over one.
@@ -146,8 +155,10 @@ pub fn in_stack(forward_m: Forward, stack: Stack, moving: Motion) -> Forces {
   spec at_closed = at_one_end(stack, box_loads(forward_m, stack, moving), closed_end_stiffness)
   claim result.fits(stack)
   claim at_door.racking.size == stack.boxes.size and at_door.corner_post.size == stack.boxes.size
+  claim at_door.lift.size == stack.boxes.size
   claim is_largest(result.racking, at_door.racking, at_closed.racking)
   claim is_largest(result.corner_post, at_door.corner_post, at_closed.corner_post)
+  claim is_largest(result.lift, at_door.lift, at_closed.lift)
   claim result.lashings_kn.size == stack.lashings.size
   claim every at, kn in result.lashings_kn {
     kn == worse_end(at_door.lashings[at], at_closed.lashings[at])
@@ -159,6 +170,7 @@ pub fn in_stack(forward_m: Forward, stack: Stack, moving: Motion) -> Forces {
   Forces {
     racking: largest(door.racking, closed.racking),
     corner_post: largest(door.corner_post, closed.corner_post),
+    lift: largest(door.lift, closed.lift),
     lashings_kn: List.filled_by(stack.lashings.size, at => {
       worse_end(door.lashings[at], closed.lashings[at])
     }),

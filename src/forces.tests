@@ -13,13 +13,13 @@ fn steady(along: F64, across: F64) -> Motion {
 test "an empty stack has no forces" {
   nothing = Largest { kn: 0, tier: 0 }
   expect in_stack(0.0, stack(1, []), steady(1.0, 4.0))
-    == Forces { racking: nothing, corner_post: nothing, lashings_kn: [] }
+    == Forces { racking: nothing, corner_post: nothing, lift: nothing, lashings_kn: [] }
 }
 
 test "at rest, each post carries a quarter of the weight" {
   found = in_stack(0.0, stack(1, [20_000, 10_000], [lashing(1)]), steady(0.0, 0.0))
   expect found.corner_post == Largest { kn: 74, tier: 1 }  // 30 × 9.81 / 4 is 73.6
-  expect found.racking.kn == 0 and found.lashings_kn == [0]
+  expect found.racking.kn == 0 and found.lift.kn == 0 and found.lashings_kn == [0]
 }
 
 // The boxes push with 82 and 41 kN, at 1.3 and 3.9 m. That's 266.5 kNm, which two ends share.
@@ -39,6 +39,19 @@ test "a lashing shares the load by stiffness, worked by hand" {
   expect found.lashings_kn == [38]                     // 41 × 7 / (7 + 3.7) / cos 45°
   expect found.racking == Largest { kn: 29, tier: 1 }  // 41 × 15.7 / (7 + 15.7)
   expect found.corner_post.kn == 131                   // 73.6 + (28.4 + 10.25) × 2.6 / 2.26 + 12.6
+}
+
+// At 10 m/s² the two boxes tip with 325 / 2.26, or 143.8 kN.
+test "a corner lifts by the tipping, less a quarter of the lightened weight, worked by hand" {
+  tower = stack(1, [20_000, 10_000])
+  expect in_stack(0.0, tower, steady(0.0, 10.0)).lift == Largest { kn: 71, tier: 1 }  // less 73.6
+
+  heaving = Motion { ..steady(0.0, 0.0), drift: Vec3 { x: 0.0, y: 10.0, z: 2.0 } }
+  expect in_stack(0.0, tower, heaving).lift.kn == 86  // less 30 × (9.81 - 2) / 4
+
+  // A deck that drops faster than the boxes can fall pulls them down by their twistlocks.
+  dropping = Motion { ..steady(0.0, 0.0), drift: Vec3 { x: 0.0, y: 0.0, z: 12.0 } }
+  expect in_stack(0.0, tower, dropping).lift.kn == 17  // 30 × (12 - 9.81) / 4
 }
 
 test "above a stiff lashing, the next tier racks most" {
@@ -179,7 +192,8 @@ test "a stack is flagged for lift just when a twistlock is pulled past its ratin
   pull = max(pulls[0], pulls[1])
   found = report.check_stow(stow, points)[0]
   expect not found.passes or pull <= 250.0
-  expect found.breaches.any(breach => breach.force.name == "lift") == (pull > 250.0)
+  expect found.breaches.any(breach => breach.force == :lift) == (pull > 250.0)
+  expect found.lift_kn is some(kn) and (F64(kn) == pull.ceil() or is_near(F64(kn), pull))
 }
 
 test "the largest stack in the worst sea still has forces that are numbers" {

@@ -48,6 +48,9 @@ pub type ForceLimit = Int where 1 <= it <= 10_000
 // None has a default, since a guess that was too high would pass an unsafe stack.
 pub data Limits { weight_kg: WeightLimit, racking_kn: ForceLimit, corner_post_kn: ForceLimit }
 
+// The usual rating of a twistlock.
+pub const usual_lift_kn = 250
+
 // ## Boxes and lashings
 
 pub type Tier = Int where 1 <= it <= 15

@@ -5,7 +5,7 @@ import ./motion
 import ./plan { Bay, Plan, Stack }
 import ./sea { Points }
 
-pub type Force = weight | racking | corner_post | lashing
+pub type Force = weight | racking | corner_post | lift | lashing
 pub type Unit = kg | kn
 
 // A force beside its limit, with the place in the stack and on the route where it's largest.
@@ -20,7 +20,8 @@ pub data Reading {
   waypoint: Text? = none,
 }
 
-// Each force is the largest on the route. `breaches` has those that are over their limits.
+// Each force is the largest on the route. `breaches` has those that are over their limits. Only a
+// report that was saved before lift was checked has no `lift_kn`.
 pub data StackReport {
   bay: Int,
   row: Int,
@@ -28,6 +29,7 @@ pub data StackReport {
   weight_kg: Int,
   racking_kn: Int,
   corner_post_kn: Int,
+  lift_kn: Int?,
   lashings_kn: List<Int>,
   breaches: List<Reading>,
 }
@@ -38,10 +40,15 @@ pub StackReport is Json { is_saved = true }
 
 spec fn total_weight(stack: Stack) -> Int { stack.boxes.sum(box => box.weight_kg) }
 
+spec fn lift_is_within_limit(report: StackReport) -> Bool {
+  report.lift_kn is some(kn) and kn <= 250
+}
+
 spec fn is_within_limits(report: StackReport, stack: Stack) -> Bool {
   total_weight(stack) <= stack.limits.weight_kg
     and report.racking_kn <= stack.limits.racking_kn
     and report.corner_post_kn <= stack.limits.corner_post_kn
+    and lift_is_within_limit(report)
     and report.lashings_kn.size == stack.lashings.size
     and every at, lashing in stack.lashings { report.lashings_kn[at] <= lashing.limit_kn }
 }
@@ -53,6 +60,7 @@ spec fn is_real(breach: Reading, report: StackReport, stack: Stack) -> Bool {
     :racking => breach.value == report.racking_kn and breach.limit == stack.limits.racking_kn
     :corner_post =>
       breach.value == report.corner_post_kn and breach.limit == stack.limits.corner_post_kn
+    :lift => some(breach.value) == report.lift_kn and breach.limit == 250
     :lashing => breach.lashing is some(at)
       and 0 <= at < stack.lashings.size
       and report.lashings_kn.get(at) == some(breach.value)
@@ -88,6 +96,7 @@ spec fn names_each_broken_limit(report: StackReport, stack: Stack) -> Bool {
   (total_weight(stack) <= stack.limits.weight_kg or names(report, :weight, none))
     and (report.racking_kn <= stack.limits.racking_kn or names(report, :racking, none))
     and (report.corner_post_kn <= stack.limits.corner_post_kn or names(report, :corner_post, none))
+    and (lift_is_within_limit(report) or names(report, :lift, none))
     and report.lashings_kn.size == stack.lashings.size
     and every at, lashing in stack.lashings {
       report.lashings_kn[at] <= lashing.limit_kn or names(report, :lashing, at)
@@ -120,6 +129,8 @@ spec fn is_true_of(report: StackReport, bay: Int, stack: Stack) -> Bool {
 spec fn covers(report: StackReport, found: Forces) -> Bool {
   found.racking.kn <= report.racking_kn
     and found.corner_post.kn <= report.corner_post_kn
+    and report.lift_kn is some(lift_kn)
+    and found.lift.kn <= lift_kn
     and found.lashings_kn.size == report.lashings_kn.size
     and every at, kn in found.lashings_kn { kn <= report.lashings_kn[at] }
 }
@@ -131,6 +142,7 @@ spec fn is_met_at(breach: Reading, waypoint: Text, found: Forces) -> Bool {
     :racking => breach.value == found.racking.kn and breach.tier == some(found.racking.tier)
     :corner_post =>
       breach.value == found.corner_post.kn and breach.tier == some(found.corner_post.tier)
+    :lift => breach.value == found.lift.kn and breach.tier == some(found.lift.tier)
     :lashing => breach.lashing is some(at) and found.lashings_kn.get(at) == some(breach.value)
   }
 }
@@ -212,6 +224,7 @@ fn judge(bay: Int, stack: Stack, route: [Waypoint]) -> StackReport {
   // No force is reported that the stack doesn't meet somewhere on the route.
   claim any point in route { point.forces.racking.kn == result.racking_kn }
   claim any point in route { point.forces.corner_post.kn == result.corner_post_kn }
+  claim any point in route { some(point.forces.lift.kn) == result.lift_kn }
   claim every at, kn in result.lashings_kn {
     any point in route { point.forces.lashings_kn.get(at) == some(kn) }
   }
@@ -219,9 +232,10 @@ fn judge(bay: Int, stack: Stack, route: [Waypoint]) -> StackReport {
   weight = weight_reading(stack)
   racking = racking_reading(stack, route)
   corner_post = corner_post_reading(stack, route)
+  lift = lift_reading(route)
   lashings = List.filled_by(stack.lashings.size, at => lashing_reading(stack, at, route))
 
-  var readings: List<Reading> = [weight, racking, corner_post]
+  var readings: List<Reading> = [weight, racking, corner_post, lift]
   readings.extend(lashings)
   breaches = readings.filter(reading => reading.value > reading.limit)
   StackReport {
@@ -231,6 +245,7 @@ fn judge(bay: Int, stack: Stack, route: [Waypoint]) -> StackReport {
     weight_kg: weight.value,
     racking_kn: racking.value,
     corner_post_kn: corner_post.value,
+    lift_kn: lift.value,
     lashings_kn: lashings.map(reading => reading.value),
     breaches,
   }
@@ -261,6 +276,18 @@ fn corner_post_reading(stack: Stack, route: [Waypoint]) -> Reading {
     limit: stack.limits.corner_post_kn,
     unit: :kn,
     tier: worst.forces.corner_post.tier,
+    waypoint: worst.name,
+  }
+}
+
+fn lift_reading(route: [Waypoint]) -> Reading {
+  worst = route.max_by(at => at.forces.lift.kn) else panic("a forecast has a point")
+  Reading {
+    force: :lift,
+    value: worst.forces.lift.kn,
+    limit: plan.usual_lift_kn,
+    unit: :kn,
+    tier: worst.forces.lift.tier,
     waypoint: worst.name,
   }
 }

@@ -1,5 +1,7 @@
 import ./plan { Lashing, Limits, Ship }
-import ./samples { StackParts, fitted_stack, lashing, plan_of, point, stack, two_stacks }
+import ./samples {
+  StackParts, fitted_stack, lashing, light_stack, plan_of, point, readme_stack, stack, two_stacks,
+}
 import ./sea { Point }
 
 fn check_one(tower: Stack, points: Points) -> StackReport {
@@ -92,4 +94,31 @@ test "each force is flagged at its own tier and waypoint" {
     == ["racking 2 kurils kn", "corner_post 1 kurils kn", "lashing 1 kurils kn"]
   expect places(check_one(tower, [pitching, rolling]))
     == ["racking 1 dateline kn", "corner_post 1 dateline kn", "lashing 1 kurils kn"]
+}
+
+test "README.md's stack is flagged for its corner post, and then for lift" {
+  found = check_one(readme_stack(), [gale()])
+  expect places(found) == ["corner_post 1 aleutians kn", "lift 1 aleutians kn"]
+  expect found.breaches.map(breach => (breach.value, breach.limit)) == [(1018, 848), (329, 250)]
+}
+
+test "a lashing eases the lift by holding the stack sideways, but not by its downward pull" {
+  found = check_one(light_stack([lashing(2)]), [point(9.0, 14.0, 45.0)])
+  expect found.lift_kn == some(333) and found.lashings_kn == [81]
+  expect places(found) == ["lift 1 dateline kn"]
+}
+
+test "above a stiff lashing and a heavy box, the next tier lifts most" {
+  rigid = Lashing { ..lashing(1), stiffness_kn_per_mm: 1000.0, limit_kn: 10_000 }
+  tower = Stack {
+    ..stack(1, [100_000, 20_000, 20_000, 20_000, 20_000, 20_000], [rigid]),
+    limits: Limits { weight_kg: 200_000, racking_kn: 10_000, corner_post_kn: 10_000 },
+  }
+
+  expect places(check_one(tower, [point(9.0, 14.0, 45.0)])) == ["lift 2 dateline kn"]
+}
+
+test "of waypoints that tie, the corner post and the lift both name the first" {
+  expect places(check_one(readme_stack(), [gale(), Point { ..gale(), waypoint: "kurils" }]))
+    == ["corner_post 1 aleutians kn", "lift 1 aleutians kn"]
 }

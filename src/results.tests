@@ -28,8 +28,9 @@ test "planners see the flagged stacks, and the forecast that flagged them" {
     // The forces were worked out separately, by relaxing the springs until they settled.
     expect seen.json_at("flags.stacks.0")
       == `{"bay":14,"row":2,"passes":false,"weight_kg":130000,`
-        + `"racking_kn":128,"corner_post_kn":1009,"lashings_kn":[156],"breaches":[`
-        + `{"force":"corner_post","value":1009,"limit":848,"unit":"kn","tier":1,"waypoint":"dateline"}]}`
+        + `"racking_kn":128,"corner_post_kn":1009,"lift_kn":320,"lashings_kn":[156],"breaches":[`
+        + `{"force":"corner_post","value":1009,"limit":848,"unit":"kn","tier":1,"waypoint":"dateline"},`
+        + `{"force":"lift","value":320,"limit":250,"unit":"kn","tier":1,"waypoint":"dateline"}]}`
 
     whole = ann.get("/rechecks/{seen.int_at("flags.recheck.id")}")
     expect whole.int_at("stacks.size") == 2 and whole.int_at("stacks.0.weight_kg") == 12_000

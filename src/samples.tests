@@ -21,6 +21,14 @@ pub fn stack(row: RowNumber, weights_kg: [BoxWeight], take lashings: List<Lashin
   Stack { row, starboard_m: 10.0, base_m: 18.0, limits, boxes, lashings }
 }
 
+// The one in README.md's example.
+pub fn readme_stack() -> Stack {
+  tower = stack(2, [30_000, 28_000, 26_000, 24_000, 22_000], [lashing(1)])
+  boxes =
+    tower.boxes.map(box => Container { ..box, height_m: if box.tier <= 3 { 2.59 } else { 2.9 } })
+  Stack { ..tower, boxes }
+}
+
 // Ten boxes of 5 tonnes, which are well within the limits on weight, racking and the corner post.
 pub fn light_stack(take lashings: List<Lashing> = []) -> Stack {
   boxes = List.filled_by(10, at => Container { tier: at + 1, weight_kg: 5_000, height_m: 2.59 })

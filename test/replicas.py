@@ -169,7 +169,7 @@ def main():
     reports = seen["flags"]["stacks"]
     weights = [sum(box["weight_kg"] for box in stack["boxes"]) for bay in bays for stack in bay["stacks"]]
     assert [report["weight_kg"] for report in reports] == weights
-    assert all(len(report["breaches"]) == 11 for report in reports)
+    assert all(len(report["breaches"]) == 12 for report in reports)
     assert call(FIRST, "GET", f"/rechecks/{in_the_end[0]['id']}", admin)[1]["stacks"] == reports
 
     race(admin, feed)
