@@ -56,6 +56,8 @@
   quarter of the downward load of that box and those above it. There the ship's vertical motion
   lightens the boxes by as much as it weighs them down for the corner post, and the rods' downward
   pull doesn't count. It's never reported below 0.
+- A stow reads back without `lift_kn` if it was sent with none, or with null. So the same revision
+  sent again with a `lift_kn` of 250 is another plan, and gets 409.
 - Breaches are listed as weight, racking, corner post, lift and lashings. Of tiers that tie, a breach
   names the lowest, and of waypoints, the first.
 - Tiers count from 1 at the bottom of each stack, and not from 82 as on a bay plan. Boxes are listed

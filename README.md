@@ -58,6 +58,9 @@ waterline. A lashing is a crossed pair of rods at each end of the stack, which h
 in its `tier`. A wave's height is the significant one, and its heading is 0 from astern and 180 from
 ahead. src/plan.stet and src/sea.stet have each number's range.
 
+Lift is the pull on the twistlock at the corner that a stack tips away from. Its limit is 250 kN,
+unless the stack's `limits` give a `lift_kn`, from 1 to 10,000.
+
 ## Routes
 | Who | Route | |
 |-|-|-|

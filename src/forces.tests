@@ -191,8 +191,9 @@ test "a stack is flagged for lift just when a twistlock is pulled past its ratin
 
   pull = max(pulls[0], pulls[1])
   found = report.check_stow(stow, points)[0]
-  expect not found.passes or pull <= 250.0
-  expect found.breaches.any(breach => breach.force == :lift) == (pull > 250.0)
+  rating = F64(tower.limits.lift_kn else 250)
+  expect not found.passes or pull <= rating
+  expect found.breaches.any(breach => breach.force == :lift) == (pull > rating)
   expect found.lift_kn is some(kn) and (F64(kn) == pull.ceil() or is_near(F64(kn), pull))
 }
 

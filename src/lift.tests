@@ -39,3 +39,32 @@ test "a tall, light stack is flagged in a sea that lifts its corner, and passes 
     expect ann.get("/rechecks/{calm.int_at("flags.recheck.id")}").int_at("stacks.0.lift_kn") == 0
   })
 }
+
+test "a stack's own limit on lift takes the place of the usual one" {
+  with_server(() => {
+    (ann, feed) = (new_planner("ann"), new_feed())
+    voyage = new_voyage(ann, "Aurora")
+    forecast(feed, 1, quartering_gale())
+    usual = json.encode(plan_of([light_stack()]))
+    for wrong in [0, 10_001] {
+      refused = ann.put("{voyage}/stows/1", with_lift_limit(usual, wrong))
+      expect refused.status() == 400 and refused.contains("bays[0].stacks[0].limits.lift_kn")
+    }
+
+    expect ann.put("{voyage}/stows/1", with_lift_limit(usual, 412)).status() == 201
+    wait_for_rechecks()
+    expect ann.get("{voyage}/flags").text_at("standing") == "passes"
+    expect ann.get("{voyage}/stows/1").body == with_lift_limit(usual, 412)
+
+    expect ann.put("{voyage}/stows/1", with_lift_limit(usual, 411)).status() == 409
+    expect ann.put("{voyage}/stows/2", with_lift_limit(usual, 411)).status() == 201
+    wait_for_rechecks()
+    seen = ann.get("{voyage}/flags")
+    expect seen.text_at("standing") == "flagged"
+    expect seen.json_at("flags.stacks.0.breaches") == light_stacks_breaches.replace("250", "411")
+  })
+}
+
+fn with_lift_limit(stow: Str, kn: Int) -> Text {
+  stow.replace(`"corner_post_kn":848`, "\"corner_post_kn\":848,\"lift_kn\":{kn}")
+}

@@ -2,6 +2,7 @@ import json
 import server/access_test { Customer }
 import server/scenarios { anonymous, wait }
 import server/two_worlds
+import ./plan { Limits, Stack }
 import ./samples { lashing, plan_of, stack }
 import ./scenes {
   logged_in, new_feed, new_planner, new_voyage, post_forecast, put_stow, wait_for_rechecks,
@@ -12,7 +13,8 @@ with scenarios
 
 fn set_up_planner(name: Str) -> Customer {
   (admin, planner, feed) = (logged_in("admin"), new_planner(name), new_feed())
-  stow = plan_of([stack(1, [30_000, 28_000], [lashing(1), lashing(2)]), stack(2, [9_000])])
+  rated = Stack { ..stack(2, [9_000]), limits: Limits { ..samples.limits, lift_kn: 300 } }
+  stow = plan_of([stack(1, [30_000, 28_000], [lashing(1), lashing(2)]), rated])
   _ = put_stow(planner, new_voyage(planner, name, name), 1, stow)
   _ = post_forecast(feed, 1, 9.0, name)
   wait_for_rechecks()

@@ -45,10 +45,16 @@ pub data Stack {
 pub type WeightLimit = Int where 1 <= it <= 2_000_000
 pub type ForceLimit = Int where 1 <= it <= 10_000
 
-// None has a default, since a guess that was too high would pass an unsafe stack.
-pub data Limits { weight_kg: WeightLimit, racking_kn: ForceLimit, corner_post_kn: ForceLimit }
+// Only `lift_kn` may be left out, since a guess that was too high would pass an unsafe stack. It
+// then stays out, so that a stow reads back as it was sent.
+pub data Limits {
+  weight_kg: WeightLimit,
+  racking_kn: ForceLimit,
+  corner_post_kn: ForceLimit,
+  lift_kn: ForceLimit? = none,
+}
 
-// The usual rating of a twistlock.
+// The usual rating of a twistlock, for a stack that gives no `lift_kn`.
 pub const usual_lift_kn = 250
 
 // ## Boxes and lashings

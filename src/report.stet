@@ -40,15 +40,17 @@ pub StackReport is Json { is_saved = true }
 
 spec fn total_weight(stack: Stack) -> Int { stack.boxes.sum(box => box.weight_kg) }
 
-spec fn lift_is_within_limit(report: StackReport) -> Bool {
-  report.lift_kn is some(kn) and kn <= 250
+spec fn lift_limit(stack: Stack) -> Int { stack.limits.lift_kn else 250 }
+
+spec fn lift_is_within_limit(report: StackReport, stack: Stack) -> Bool {
+  report.lift_kn is some(kn) and kn <= lift_limit(stack)
 }
 
 spec fn is_within_limits(report: StackReport, stack: Stack) -> Bool {
   total_weight(stack) <= stack.limits.weight_kg
     and report.racking_kn <= stack.limits.racking_kn
     and report.corner_post_kn <= stack.limits.corner_post_kn
-    and lift_is_within_limit(report)
+    and lift_is_within_limit(report, stack)
     and report.lashings_kn.size == stack.lashings.size
     and every at, lashing in stack.lashings { report.lashings_kn[at] <= lashing.limit_kn }
 }
@@ -60,7 +62,7 @@ spec fn is_real(breach: Reading, report: StackReport, stack: Stack) -> Bool {
     :racking => breach.value == report.racking_kn and breach.limit == stack.limits.racking_kn
     :corner_post =>
       breach.value == report.corner_post_kn and breach.limit == stack.limits.corner_post_kn
-    :lift => some(breach.value) == report.lift_kn and breach.limit == 250
+    :lift => some(breach.value) == report.lift_kn and breach.limit == lift_limit(stack)
     :lashing => breach.lashing is some(at)
       and 0 <= at < stack.lashings.size
       and report.lashings_kn.get(at) == some(breach.value)
@@ -96,7 +98,7 @@ spec fn names_each_broken_limit(report: StackReport, stack: Stack) -> Bool {
   (total_weight(stack) <= stack.limits.weight_kg or names(report, :weight, none))
     and (report.racking_kn <= stack.limits.racking_kn or names(report, :racking, none))
     and (report.corner_post_kn <= stack.limits.corner_post_kn or names(report, :corner_post, none))
-    and (lift_is_within_limit(report) or names(report, :lift, none))
+    and (lift_is_within_limit(report, stack) or names(report, :lift, none))
     and report.lashings_kn.size == stack.lashings.size
     and every at, lashing in stack.lashings {
       report.lashings_kn[at] <= lashing.limit_kn or names(report, :lashing, at)
@@ -232,7 +234,7 @@ fn judge(bay: Int, stack: Stack, route: [Waypoint]) -> StackReport {
   weight = weight_reading(stack)
   racking = racking_reading(stack, route)
   corner_post = corner_post_reading(stack, route)
-  lift = lift_reading(route)
+  lift = lift_reading(stack, route)
   lashings = List.filled_by(stack.lashings.size, at => lashing_reading(stack, at, route))
 
   var readings: List<Reading> = [weight, racking, corner_post, lift]
@@ -280,12 +282,12 @@ fn corner_post_reading(stack: Stack, route: [Waypoint]) -> Reading {
   }
 }
 
-fn lift_reading(route: [Waypoint]) -> Reading {
+fn lift_reading(stack: Stack, route: [Waypoint]) -> Reading {
   worst = route.max_by(at => at.forces.lift.kn) else panic("a forecast has a point")
   Reading {
     force: :lift,
     value: worst.forces.lift.kn,
-    limit: plan.usual_lift_kn,
+    limit: stack.limits.lift_kn else plan.usual_lift_kn,
     unit: :kn,
     tier: worst.forces.lift.tier,
     waypoint: worst.name,

@@ -36,13 +36,14 @@ test "each force may reach its limit, and is named once it's over" {
       weight_kg: 60_000,
       racking_kn: found.racking_kn - over_by,
       corner_post_kn: found.corner_post_kn - over_by,
+      lift_kn: (found.lift_kn else panic("a new report has a lift")) - over_by,
     },
     lashings: [lashing(1), Lashing { ..lashing(2), limit_kn: found.lashings_kn[1] - over_by }],
   }
 
   breaches = check_one(tight, [gale()]).breaches
   expect breaches.map(breach => breach.force)
-    == if over_by == 0 { [] } else { [:racking, :corner_post, :lashing] }
+    == if over_by == 0 { [] } else { [:racking, :corner_post, :lift, :lashing] }
   if breaches.last() is some(rod) { expect rod.lashing == some(1) and rod.tier == some(2) }
 }
 
@@ -116,6 +117,15 @@ test "above a stiff lashing and a heavy box, the next tier lifts most" {
   }
 
   expect places(check_one(tower, [point(9.0, 14.0, 45.0)])) == ["lift 2 dateline kn"]
+}
+
+// The generated test in forces.tests found this one, while lift went unchecked.
+test "even one box lifts, on a small ship in a steep sea" {
+  ship = Ship { length_m: 40.0, beam_m: 5.0, gm_m: 1.0, speed_knots: 0.0 }
+  box = plan.Container { tier: 1, weight_kg: 25_915, height_m: 4.087367456453119 }
+  tower = Stack { ..stack(1, []), starboard_m: 0.0, base_m: 0.0, boxes: [box] }
+  found = check_stow(Plan { ..plan_of([tower]), ship }, [point(12.0, 1.0, 0.0)])[0]
+  expect places(found).has("lift 1 dateline kn")
 }
 
 test "of waypoints that tie, the corner post and the lift both name the first" {

@@ -54,7 +54,7 @@ def largest_stack(bay, row):
         "row": row,
         "starboard_m": 2.5 * row - 49.25,
         "base_m": 18.5,
-        "limits": {"weight_kg": 150_000, "racking_kn": 150, "corner_post_kn": 848},
+        "limits": {"weight_kg": 150_000, "racking_kn": 150, "corner_post_kn": 848, "lift_kn": 300},
         "boxes": [
             {"tier": tier, "weight_kg": 20_000 + 40 * bay + row + tier, "height_m": 2.896}
             for tier in range(1, 16)
