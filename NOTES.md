@@ -56,6 +56,8 @@
   quarter of the downward load of that box and those above it. There the ship's vertical motion
   lightens the boxes by as much as it weighs them down for the corner post, and the rods' downward
   pull doesn't count. It's never reported below 0.
+- A result that was saved before lift was checked isn't run again, and has no `lift_kn`. If it passed,
+  it still does, and the stow's lift is first checked at its next version or revision.
 - A stow reads back without `lift_kn` if it was sent with none, or with null. So the same revision
   sent again with a `lift_kn` of 250 is another plan, and gets 409.
 - Breaches are listed as weight, racking, corner post, lift and lashings. Of tiers that tie, a breach

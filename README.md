@@ -115,6 +115,8 @@ rows, that a recheck ever ends, or that the model's formulas are right.
   once it's closed it isn't reopened or given a later stow.
 - A result's flagged count is the number of its stacks that failed. The database doesn't compare those
   stacks with the stow's, so a result with none, written by hand, would show as a pass.
+- Each stack in a new result has a figure for lift. So a replica of a build from before that check
+  can't save one.
 
 **Only tested:**
 - That each recheck is finished and saved despite retries and crashes. That's simulated, and also run

@@ -158,5 +158,13 @@ pub Migrations is db.Schema {
       "validate_count_matches_stacks",
       "alter table recheck validate constraint count_matches_stacks",
     ).ignorable(),
+
+    // A result is final, so a replica of a build that doesn't check lift mustn't save one during a
+    // deploy. Its recheck stays due for a newer replica. The results already saved are left alone.
+    db_rules.on_update(
+      "result_has_lift",
+      "recheck",
+      "new.stacks is null or not jsonb_path_exists(new.stacks, '$[*] ? (!exists(@.lift_kn))')",
+    ),
   ]
 }

@@ -190,6 +190,18 @@ test "the database refuses a result whose count isn't that of its flagged stacks
   })
 }
 
+test "the database refuses a new result in which a stack has no figure for lift" {
+  with_rows(() => {
+    without_lift: Statement = """
+      update recheck set checked_at = now(), flagged_count = 1,
+        stacks = (select stacks #- array[{each("0", "1")}, 'lift_kn'] from recheck where id = 1)
+      where id = 2
+      """
+
+    expect_refused("result_has_lift", [without_lift])
+  })
+}
+
 test "the rules can be added to the first release's rows, and its due recheck still runs" {
   rows: Sql = `
     insert into voyage (name, route, is_open) values ('Aurora', 'pacific', false), ('Corona', 'suez', true);

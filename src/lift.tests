@@ -1,6 +1,11 @@
 // What a planner sees of a stack whose corner lifts.
 import json
+import sql
+import server/db { Schema }
 import server/scenarios { TestClient }
+import server/test_db
+import ./database
+import ./main
 import ./samples { light_stack, plan_of, point }
 import ./scenes { new_feed, new_planner, new_voyage, put_stow, wait_for_rechecks, with_server }
 import ./sea { Point }
@@ -67,4 +72,43 @@ test "a stack's own limit on lift takes the place of the usual one" {
 
 fn with_lift_limit(stow: Str, kn: Int) -> Text {
   stow.replace(`"corner_post_kn":848`, "\"corner_post_kn\":848,\"lift_kn\":{kn}")
+}
+
+// The light stack passed in the gale, as it was saved before lift was checked.
+const old_rows: Sql = `
+  insert into voyage (name, route) values ('Aurora', 'pacific');
+  insert into forecast (route, version, points) values ('pacific', 1,
+    '[{"waypoint":"aleutians","wave_height_m":9,"wave_period_s":14,"wave_heading_deg":45}]');
+  insert into stow (voyage_id, revision, plan) select 1, 1, jsonb_set(
+    '{"ship":{"length_m":330,"beam_m":48,"gm_m":2.5,"speed_knots":18},
+      "bays":[{"number":14,"forward_m":100,"stacks":[{"row":2,"starboard_m":10,"base_m":18,
+        "limits":{"weight_kg":150000,"racking_kn":150,"corner_post_kn":848},"lashings":[]}]}]}',
+    '{bays,0,stacks,0,boxes}',
+    jsonb_agg(jsonb_build_object('tier', tier, 'weight_kg', 5000, 'height_m', 2.59) order by tier))
+    from generate_series(1, 10) tier;
+  update voyage set revision = 1;
+  insert into recheck (voyage_id, revision, route, version, checked_at, flagged_count, stacks)
+    values (1, 1, 'pacific', 1, now(), 0,
+    '[{"bay":14,"row":2,"passes":true,"weight_kg":50000,"racking_kn":76,"corner_post_kn":657,
+      "lashings_kn":[],"breaches":[]}]')
+  `
+
+test "a result from before lift was checked reads back with no figure, and isn't run again" {
+  first_release = database.Migrations.steps[..13]
+  test_db.run(main.main, first_release, settings: scenes.settings, inserts: [old_rows], () => {
+    (ann, feed, voyage) = (new_planner("ann"), new_feed(), "/voyages/1")
+    expect put_stow(ann, voyage, 1, plan_of([light_stack()])).status() == 204
+    expect not ann.get("{voyage}/stows/1").contains("lift")
+    wait_for_rechecks()
+    expect ann.get("{voyage}/flags").text_at("standing") == "passes"
+    expect ann.get("{voyage}/rechecks").int_at("items.size") == 1
+    expect ann.get("/rechecks/1").json_at("stacks")
+      == `[{"bay":14,"row":2,"passes":true,"weight_kg":50000,`
+        + `"racking_kn":76,"corner_post_kn":657,"lashings_kn":[],"breaches":[]}]`
+
+    forecast(feed, 2, quartering_gale())
+    seen = ann.get("{voyage}/flags")
+    expect seen.text_at("standing") == "flagged"
+    expect seen.json_at("flags.stacks.0.breaches") == light_stacks_breaches
+  })
 }
