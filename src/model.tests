@@ -1,6 +1,6 @@
 // A plain model of the service, written from NOTES.md, for the server to be compared with. It calls
 // none of the service's code, and knows which stacks fail without working out a force.
-import server/scenarios { TestClient, kill, start }
+import server/scenarios { TestClient, kill, move_clock, start }
 import ./plan { Plan }
 import ./samples { lashing, plan_of, stack }
 import ./scenes {
@@ -64,6 +64,7 @@ pub type Model {
   forecasts: List<Forecast> = [],
   closed: List<Voyage> = [],
   rechecks: List<Recheck> = [],
+  quiet_for: Map<Route, Duration> = Map(),  // since each route last got a new highest version
 }
 
 pub fn Model.new() -> Model { Model {} }
@@ -110,11 +111,16 @@ fn Model.add_forecast(edit self, forecast: Forecast) -> Text {
   }
 
   @forecasts.push(forecast)
+  if @newest_forecast(forecast.route) == some(forecast) { @quiet_for[forecast.route] = 0s }
   affected = Voyage.all
     .filter(voyage => voyage.route == forecast.route and not @closed.has(voyage))
     .filter_map(voyage => @latest_stow(voyage))
   for stow in affected { @rechecks.push(Recheck { stow, forecast }) }
   "201 {affected.size}"
+}
+
+fn Model.let_pass(edit self, time: Duration) {
+  for route in @quiet_for.keys() { @quiet_for[route] += time }
 }
 
 // In the form of `stored_rechecks`.
@@ -134,7 +140,8 @@ fn Model.standing(self, voyage: Voyage) -> Text {
   if @closed.has(voyage) { return "closed" }
   stow = @latest_stow(voyage) else return "no_stow"
   forecast = @newest_forecast(voyage.route) else return "no_forecast"
-  if flagged_rows(stow.load, forecast.sea).is_empty() { "passes" } else { "flagged" }
+  if not flagged_rows(stow.load, forecast.sea).is_empty() { return "flagged" }
+  if @quiet_for[voyage.route] > 24h { "stale" } else { "passes" }
 }
 
 // ## The server
@@ -198,6 +205,12 @@ pub fn Clients.expect_settles_as(self, model: Model) {
 
 // ## Comparing the two
 
+// No sum of these is near 24 hours, so the time that the other steps take can't matter.
+table Gap | time: Duration {
+  short   | 13h
+  long    | 25h
+}
+
 type Step =
   | stow_next(Voyage, Load)
   | stow_first(Voyage, Load)  // After the first time, that's a repeat or a conflict.
@@ -205,6 +218,7 @@ type Step =
   | close(Voyage)
   | settle
   | crash
+  | pass_time(Gap)
 
 type Steps = List<Step> where it.size <= 24
 
@@ -227,15 +241,21 @@ fn compare(steps: [Step]) {
           start([])
           continue
         }
+        :pass_time(gap) => {
+          move_clock(gap.time)
+          model.let_pass(gap.time)
+          continue
+        }
       }
 
       expect clients.send(request) == model.answer(request)
 
-      // While rechecks are due, a standing may be withheld, but it's never a stale one.
+      // While rechecks are due, a standing may be withheld, but it's never a wrong one.
       listed = clients.planner.get("/voyages")
       for at, voyage in Voyage.all.reversed() {
         (seen, settled) = (listed.text_at("items.{at}.standing"), model.standing(voyage))
-        expect seen == settled or (seen == "rechecking" and settled is "passes" | "flagged")
+        expect seen == settled
+          or (seen == "rechecking" and settled is "passes" | "flagged" | "stale")
       }
     }
 
@@ -267,5 +287,28 @@ test "stows and forecasts that share their numbers aren't mixed up" {
     :forecast(:pacific, 4, :calm),
     :stow_first(:aurora, :light),
     :stow_next(:corona, :overweight),
+  ])
+}
+
+// Nor do they often put each kind of write between a pass and the end of its 24 hours.
+test "only a new highest version on its own route keeps a pass fresh" {
+  between: Step = each(
+    :forecast(:pacific, 3, :calm),
+    :forecast(:pacific, 2, :calm),
+    :forecast(:pacific, 2, :gale),
+    :forecast(:pacific, 1, :calm),
+    :forecast(:suez, 3, :calm),
+    :stow_next(:aurora, :light),
+    :crash,
+  )
+
+  compare([
+    :stow_next(:aurora, :light),
+    :stow_next(:borealis, :overweight),
+    :forecast(:pacific, 2, :calm),
+    :pass_time(:short),
+    between,
+    :settle,
+    :pass_time(:short),
   ])
 }
