@@ -1,11 +1,7 @@
 # Notes
 
 ## Open questions about the spec
-- **How long does a pass last?** For now, until a higher version is accepted for the route. So a voyage
-  stays at `passes` if the feed goes quiet, misspells the route, or has a forecast refused for one bad
-  point, such as a calm with a period of 0. A new voyage can pass on a forecast that's months old.
-  Only `received_at` shows that, and the list of voyages doesn't have it. The alternative is a `stale`
-  standing, after an age that the owner chooses.
+None.
 
 ## Rules that must always hold
 1. Each stow is rechecked exactly once per forecast version, even after retries or a replica's crash.
@@ -18,6 +14,7 @@
 6. A stow that hasn't been checked against its newest forecast never looks as if it had passed.
 7. Only the shore feed posts forecasts, and only planners see or change stows.
 8. There's always an admin left, even when two remove each other at once.
+9. No voyage is `passes` on a forecast that's older than the allowed age.
 
 ## Other rules
 - All planners share all voyages. An admin is a planner too. Admins come only from `ADMIN_NAME` and
@@ -36,8 +33,8 @@
 - A stow never changes. An edit is a new stow, with the next revision.
 - A version that arrives late is still rechecked, though a higher one stays the one shown.
 - The feed numbers the versions, and none can be withdrawn. One that's numbered too high hides all
-  lower ones, until the feed carries on from that number. After the highest, 2^53 - 1, it can't, and
-  the voyages have to be made again on a new route.
+  lower ones, so a pass under it ends in `stale`, unless the feed carries on from that number. After
+  the highest, 2^53 - 1, it can't, and the voyages have to be made again on a new route.
 - The feed's receipt counts the rechecks that it caused, and so the open, stowed voyages on the route.
   Rule 7 covers what's in a stow, and its results, but not that count.
 - Two open voyages can't have one name. Names are compared exactly, so "Aurora", "aurora" and "Aurora "
@@ -47,6 +44,8 @@
   gets `rechecks_scheduled: 0`.
 - A new stow is checked at once under its route's newest forecast, and not under those already
   superseded. An earlier stow's results are never shown as the voyage's flags.
+- Only a new highest version starts a forecast's age again. A repeat, a late lower version or a new
+  stow doesn't. The age is by the database's clock, and one that equals the allowed age still passes.
 - While a newer forecast is being checked, the last result stays in view, under `rechecking`.
 - A recheck that's been scheduled runs even if its stow is replaced or its voyage is closed. One that
   fails is tried again without end, and one whose replica dies is taken over in about 20 seconds.

@@ -76,8 +76,12 @@ unless the stack's `limits` give a `lift_kn`, from 1 to 10,000.
 | Admin | `POST /planners`, `GET /planners`, `DELETE /planners/:id` | The first takes `name` and `password` |
 | | `POST /feed-keys`, `GET /feed-keys`, `DELETE /feed-keys/:id` | A key is shown once |
 
-A standing is `no_stow`, `no_forecast`, `rechecking`, `flagged`, `passes` or `closed`. The lists of
-voyages and rechecks come in pages, which take `limit`, and the last page's `next` as `after`.
+A standing is `no_stow`, `no_forecast`, `rechecking`, `flagged`, `stale`, `passes` or `closed`. Beside
+it are the route's `newest_version` and that version's `newest_received_at`, or two nulls. A voyage
+that would pass is `stale` once that's more than 24 hours ago, and its result stays in view.
+
+The lists of voyages and rechecks come in pages, which take `limit`, and the last page's `next` as
+`after`.
 
 If a write to voyages, planners or feed keys gets no reply, send it again under the same
 `idempotency-key` header. It's done once, and the repeat gets the first reply, or 409 `already_done`
@@ -95,8 +99,9 @@ if the request had a password. A stow or a forecast needs no such header.
 **Proved,** of whichever rows the database returns:
 - A recheck's job either fails, or hands on all of those reports for the stow and the forecast that it
   read.
-- A voyage is `passes` or `flagged` just when it's open and stowed, and its result is for its newest
-  version. It's `passes` if that result's flagged count is 0, and otherwise `flagged`.
+- A voyage is `passes`, `stale` or `flagged` just when it's open and stowed, and its result is for its
+  newest version. It's `flagged` unless that result's flagged count is 0. Then it's `passes` if the
+  version is no older than the allowed age, and otherwise `stale`.
 - The flags shown are all of that same result's stacks that failed, and none that passed.
 
 It's also proved that every route but `POST /login` and `GET /healthz` is declared as needing a

@@ -183,6 +183,9 @@ pub fn Clients.expect_settles_as(self, model: Model) {
     seen = @planner.get("{voyage.path()}/flags")
     expect seen.text_at("standing") == model.standing(voyage)
     expect listed.text_at("items.{at}.standing") == model.standing(voyage)
+    received_at = seen.json_at("newest_received_at")
+    expect listed.json_at("items.{at}.newest_received_at") == received_at
+    expect (received_at == "null") == (model.newest_forecast(voyage.route) is none)
     Recheck { stow, forecast } = model.shown(voyage) else {
       expect seen.json_at("flags") == "null"
       continue

@@ -29,9 +29,14 @@ type Paging = owned.Wanted<100>
 
 // ## Where each voyage stands
 
+const max_forecast_age = 24h
+
+// Both times are by the database's clock, so replicas agree on a forecast's age.
 data Progress is Row {
   voyage: Voyage,
+  read_at: Moment,
   newest_version: Int?,
+  newest_received_at: Moment?,
   recheck_id: Int?,
   checked_version: Int?,
   flagged_count: Int?,
@@ -41,10 +46,12 @@ data Progress is Row {
 fn progress() -> sql.Rows<Progress> {
   """
     select voyage.*, latest.id as recheck_id, latest.version as checked_version,
-      latest.flagged_count,
-      (select max(version) from {access.forecasts()} where forecast.route = voyage.route)
-        as newest_version
+      latest.flagged_count, newest.version as newest_version,
+      newest.received_at as newest_received_at, now() as read_at
     from {access.voyages()} left join lateral (
+      select version, received_at from {access.forecasts()} where forecast.route = voyage.route
+      order by version desc limit 1) newest on true
+    left join lateral (
       select id, version, flagged_count from {access.rechecks()}
       where recheck.voyage_id = voyage.id and recheck.revision = voyage.revision
         and checked_at is not null
@@ -52,7 +59,13 @@ fn progress() -> sql.Rows<Progress> {
     """
 }
 
-data Status { voyage: Voyage, standing: Standing, newest_version: Int? }
+data Status {
+  voyage: Voyage,
+  standing: Standing,
+  newest_version: Int?,
+  newest_received_at: Moment?,
+}
+
 Status is Json { writes_null = true }
 
 spec fn Progress.is_up_to_date(self) -> Bool {
@@ -60,28 +73,46 @@ spec fn Progress.is_up_to_date(self) -> Bool {
     and @voyage.revision is not none
     and @checked_version is not none
     and @checked_version == @newest_version
+    and @newest_received_at is not none
 }
 
-// The voyage passes, or is flagged, just when the newest version's result says so.
-spec fn Status.is_true_of(self, found: Progress) -> Bool {
+spec fn Progress.is_within(self, max_age: Duration) -> Bool {
+  @newest_received_at is some(received_at) and @read_at - received_at <= max_age
+}
+
+// The voyage passes, or is flagged, just when the newest version's result says so. But a pass is
+// stale once that version is too old.
+spec fn Status.is_true_of(self, found: Progress, max_age: Duration) -> Bool {
+  is_clear = found.is_up_to_date() and found.flagged_count == some(0)
   identical(@voyage, found.voyage)
     and @newest_version == found.newest_version
-    and (@standing == :passes) == (found.is_up_to_date() and found.flagged_count == some(0))
+    and @newest_received_at == found.newest_received_at
+    and (@standing == :passes) == (is_clear and found.is_within(max_age))
+    and (@standing == :stale) == (is_clear and not found.is_within(max_age))
     and (@standing == :flagged)
       == (found.is_up_to_date() and found.flagged_count is some(count) and count != 0)
 }
 
-fn Progress.status(self) -> Status {
-  claim result.is_true_of(self)
+fn Progress.status(self, max_age: Duration) -> Status {
+  claim result.is_true_of(self, max_age)
 
   facts = standing.Facts {
     is_open: @voyage.is_open,
     has_stow: @voyage.revision is not none,
-    newest_version: @newest_version,
+    newest: @newest(),
     latest: @latest(),
   }
 
-  Status { voyage: @voyage, standing: standing.of(facts), newest_version: @newest_version }
+  Status {
+    voyage: @voyage,
+    standing: standing.of(facts, max_age),
+    newest_version: @newest_version,
+    newest_received_at: @newest_received_at,
+  }
+}
+
+fn Progress.newest(self) -> standing.Newest? {
+  standing.Newest { version: try @newest_version, age: @read_at - try @newest_received_at }
 }
 
 fn Progress.latest(self) -> standing.Latest? {
@@ -93,15 +124,16 @@ data Filter is http.Query { is_open: Bool? = none }
 fn list_voyages(_: Planner, edit tx: Tx, filter: Filter, paging: Paging) -> Page<Status> {
   claim if succeeds {
     any Tx.page<Progress>(_, _, _, _) returned found {
-      result.items.size == found.items.size
-        and every at, status in result.items { status.is_true_of(found.items[at]) }
+      result.items.size == found.items.size and every at, status in result.items {
+        status.is_true_of(found.items[at], max_forecast_age)
+      }
     }
   }
 
   var rows = progress()
   if filter.is_open is some(is_open) { rows = rows.where("is_open = {is_open}") }
   page = tx.page<Progress>(rows, "id desc", paging.page())
-  Page { items: page.items.map(found => found.status()), next: page.next }
+  Page { items: page.items.map(found => found.status(max_forecast_age)), next: page.next }
 }
 
 // With no result, `flags` is null, since an empty list would look like a pass.
@@ -122,7 +154,7 @@ fn show_flags(_: Planner, edit tx: Tx, id: Int) -> VoyageFlags {
   // The standing and the flags come from one and the same recheck.
   claim if succeeds {
     any Tx.find<Progress>(_, _, _) returned some(found) {
-      result.status.value.is_true_of(found) and match result.flags {
+      result.status.value.is_true_of(found, max_forecast_age) and match result.flags {
         some(shown) => any outcome_of(_, recheck_id) returned whole {
           found.recheck_id == some(recheck_id) and shown.has_the_flags_of(whole)
         }
@@ -132,7 +164,7 @@ fn show_flags(_: Planner, edit tx: Tx, id: Int) -> VoyageFlags {
   }
 
   found = error.found(tx.find<Progress>(progress(), id))
-  status = format.Flat(found.status())
+  status = format.Flat(found.status(max_forecast_age))
   var flags = outcome_of(edit tx, found.recheck_id else return VoyageFlags { status, flags: none })
   if edit flags.stacks is some(stacks) { stacks.retain(stack => not stack.passes) }
   VoyageFlags { status, flags }
