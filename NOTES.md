@@ -46,6 +46,8 @@ None.
   superseded. An earlier stow's results are never shown as the voyage's flags.
 - Only a new highest version starts a forecast's age again. A repeat, a late lower version or a new
   stow doesn't. The age is by the database's clock, and one that equals the allowed age still passes.
+- An empty `FORECAST_MAX_AGE_S` stops the service from starting. A whole number may be written as
+  `60.0` or `6e1`.
 - While a newer forecast is being checked, the last result stays in view, under `rechecking`.
 - A recheck that's been scheduled runs even if its stow is replaced or its voyage is closed. One that
   fails is tried again without end, and one whose replica dies is taken over in about 20 seconds.

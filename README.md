@@ -12,7 +12,8 @@ society has approved it.** NOTES.md says what it leaves out.
 ## Running it
 Build it with `stet release`, which writes out/main. It needs Postgres 14 or later, and makes its own
 tables and its first admin. It listens on 127.0.0.1:8080, unless you set `HOST` or `PORT`. Set `HOSTS`
-to the names that clients call it by.
+to the names that clients call it by. A pass lasts for 24 hours after its forecast arrives, unless you
+set `FORECAST_MAX_AGE_S` to a whole number of seconds, at least 1. Give every replica the same one.
 
     export DATABASE_URL=postgres://app@localhost/lashings
     ADMIN_NAME=admin ADMIN_PASSWORD='choose a long one' out/main
@@ -78,7 +79,7 @@ unless the stack's `limits` give a `lift_kn`, from 1 to 10,000.
 
 A standing is `no_stow`, `no_forecast`, `rechecking`, `flagged`, `stale`, `passes` or `closed`. Beside
 it are the route's `newest_version` and that version's `newest_received_at`, or two nulls. A voyage
-that would pass is `stale` once that's more than 24 hours ago, and its result stays in view.
+that would pass is `stale` once that's older than the allowed age, and its result stays in view.
 
 The lists of voyages and rechecks come in pages, which take `limit`, and the last page's `next` as
 `after`.

@@ -3,6 +3,7 @@
 import error
 import format
 import json { AsText, Json }
+import settings
 import sql { Row }
 import server/db { Page, Tx }
 import server/http
@@ -29,7 +30,20 @@ type Paging = owned.Wanted<100>
 
 // ## Where each voyage stands
 
-const max_forecast_age = 24h
+// How long a pass lasts after its forecast was received.
+pub data Freshness { max_age: Duration }
+
+pub fn Freshness.from_settings() -> Freshness {
+  // The library would take an empty value as unset, and so allow a longer age than may be meant.
+  if Env.get("FORECAST_MAX_AGE_S") == some("") {
+    fail settings.invalid("FORECAST_MAX_AGE_S", "it's empty, and has to be a number of seconds")
+  }
+
+  seconds = settings.int("FORECAST_MAX_AGE_S", min: 1)
+  Freshness { max_age: seconds.map(n => Duration.from_seconds(n)) else 24h }
+}
+
+fn max_forecast_age() -> Duration { settings.Given<Freshness>.get().max_age }
 
 // Both times are by the database's clock, so replicas agree on a forecast's age.
 data Progress is Row {
@@ -125,7 +139,7 @@ fn list_voyages(_: Planner, edit tx: Tx, filter: Filter, paging: Paging) -> Page
   claim if succeeds {
     any Tx.page<Progress>(_, _, _, _) returned found {
       result.items.size == found.items.size and every at, status in result.items {
-        status.is_true_of(found.items[at], max_forecast_age)
+        any max_forecast_age() returned max_age { status.is_true_of(found.items[at], max_age) }
       }
     }
   }
@@ -133,7 +147,8 @@ fn list_voyages(_: Planner, edit tx: Tx, filter: Filter, paging: Paging) -> Page
   var rows = progress()
   if filter.is_open is some(is_open) { rows = rows.where("is_open = {is_open}") }
   page = tx.page<Progress>(rows, "id desc", paging.page())
-  Page { items: page.items.map(found => found.status(max_forecast_age)), next: page.next }
+  max_age = max_forecast_age()
+  Page { items: page.items.map(found => found.status(max_age)), next: page.next }
 }
 
 // With no result, `flags` is null, since an empty list would look like a pass.
@@ -154,17 +169,18 @@ fn show_flags(_: Planner, edit tx: Tx, id: Int) -> VoyageFlags {
   // The standing and the flags come from one and the same recheck.
   claim if succeeds {
     any Tx.find<Progress>(_, _, _) returned some(found) {
-      result.status.value.is_true_of(found, max_forecast_age) and match result.flags {
-        some(shown) => any outcome_of(_, recheck_id) returned whole {
-          found.recheck_id == some(recheck_id) and shown.has_the_flags_of(whole)
+      (any max_forecast_age() returned max_age { result.status.value.is_true_of(found, max_age) })
+        and match result.flags {
+          some(shown) => any outcome_of(_, recheck_id) returned whole {
+            found.recheck_id == some(recheck_id) and shown.has_the_flags_of(whole)
+          }
+          none => found.recheck_id is none
         }
-        none => found.recheck_id is none
-      }
     }
   }
 
   found = error.found(tx.find<Progress>(progress(), id))
-  status = format.Flat(found.status(max_forecast_age))
+  status = format.Flat(found.status(max_forecast_age()))
   var flags = outcome_of(edit tx, found.recheck_id else return VoyageFlags { status, flags: none })
   if edit flags.stacks is some(stacks) { stacks.retain(stack => not stack.passes) }
   VoyageFlags { status, flags }

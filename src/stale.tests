@@ -1,5 +1,7 @@
 // A pass lasts only while its forecast is fresh.
-import server/scenarios { TestClient, move_clock }
+import server/scenarios { TestClient, move_clock, run_command, start, wait }
+import server/test_db
+import ./main
 import ./samples { plan_of, readme_stack }
 import ./scenes {
   new_feed, new_planner, new_voyage, post_forecast, put_stow, wait_for_rechecks, with_server,
@@ -32,5 +34,63 @@ test "a pass goes stale once the feed has been quiet for 24 hours" {
     expect shown(ann, voyage, "standing") == "passes"
     move_clock(1m)
     expect shown(ann, voyage, "standing") == "stale"
+  })
+}
+
+test "FORECAST_MAX_AGE_S sets the age, which only a new highest version starts again" {
+  with_server(() => {
+    start(["FORECAST_MAX_AGE_S=60"])
+    (ann, feed) = (new_planner("ann"), new_feed())
+    voyage = stowed_voyage(ann)
+    _ = post_forecast(feed, 5, 1.0)
+    wait_for_rechecks()
+    expect shown(ann, voyage, "standing") == "passes"
+    received_at = ann.get("{voyage}/flags").text_at("flags.forecast.received_at")
+
+    wait(61s)
+    expect_stale_under_5(ann, voyage, received_at)
+    expect post_forecast(feed, 5, 1.0).status() == 200
+    expect_stale_under_5(ann, voyage, received_at)
+    expect post_forecast(feed, 4, 1.0).status() == 201
+    expect_stale_under_5(ann, voyage, received_at)
+    expect put_stow(ann, voyage, 2, plan_of([readme_stack()])).status() == 201
+    expect_stale_under_5(ann, voyage, received_at)
+
+    _ = post_forecast(feed, 6, 1.0)
+    wait_for_rechecks()
+    expect shown(ann, voyage, "standing") == "passes"
+    expect shown(ann, voyage, "newest_received_at") > received_at
+  })
+}
+
+fn expect_stale_under_5(planner: TestClient, voyage: Str, received_at: Str) {
+  wait_for_rechecks()
+  expect shown(planner, voyage, "standing") == "stale"
+  expect shown(planner, voyage, "newest_received_at") == received_at
+  seen = planner.get("{voyage}/flags")
+  expect seen.int_at("flags.forecast.version") == 5 and seen.int_at("flags.stacks.size") == 0
+}
+
+test "a voyage that has no forecast, or is flagged, stays so past the allowed age" {
+  with_server(() => {
+    start(["FORECAST_MAX_AGE_S=60"])
+    (ann, feed) = (new_planner("ann"), new_feed())
+    voyage = stowed_voyage(ann)
+    wait(61s)
+    expect shown(ann, voyage, "standing") == "no_forecast"
+    expect ann.get("{voyage}/flags").json_at("newest_received_at") == "null"
+
+    _ = post_forecast(feed, 1, 9.0)
+    wait(61s)
+    expect shown(ann, voyage, "standing") == "flagged"
+  })
+}
+
+test "the service doesn't start with an age that isn't a whole number of seconds, at least 1" {
+  age = each("0", "-1", "1.5", "60s", "soon", "")
+  test_db.run(main.main, [], autostart: false, settings: scenes.settings, () => {
+    ended = run_command("FORECAST_MAX_AGE_S={age}")
+    expect ended.exit_code == 2 and ended.stderr.contains("FORECAST_MAX_AGE_S")
+    expect test_db.rows("select 1 from pg_tables where tablename = 'voyage'").is_empty()
   })
 }
