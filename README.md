@@ -74,8 +74,12 @@ unless the stack's `limits` give a `lift_kn`, from 1 to 10,000.
 | | `GET /voyages/:id/rechecks` | All of its rechecks |
 | | `GET /rechecks/:id` | One recheck's forecast and every stack, flagged or not |
 | | `POST /password`, `POST /logout` | The first takes `old_password` and `new_password` |
-| Admin | `POST /planners`, `GET /planners`, `DELETE /planners/:id` | The first takes `name` and `password` |
+| Admin | `POST /planners`, `GET /planners`, `DELETE /planners/:id` | The first takes `name` and `password`. The last removes a planner or another admin, and gives 403 for oneself |
 | | `POST /feed-keys`, `GET /feed-keys`, `DELETE /feed-keys/:id` | A key is shown once |
+
+**Feed keys that a removed admin issued work until they're revoked,** and the planners whom they added
+stay too. So check `GET /feed-keys`, where a key's `creator` is its admin's id. To add an admin, start
+the service with a new `ADMIN_NAME` and `ADMIN_PASSWORD`. A removed one's name adds nobody.
 
 A standing is `no_stow`, `no_forecast`, `rechecking`, `flagged`, `stale`, `passes` or `closed`. Beside
 it are the route's `newest_version` and that version's `newest_received_at`, or two nulls. A voyage

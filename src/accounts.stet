@@ -1,5 +1,6 @@
 // Planners log in with a password. An admin adds and removes their accounts.
 import backoff
+import error
 import json { Json }
 import server/account { Password }
 import server/db { Tx }
@@ -67,6 +68,9 @@ data Planners is Json { items: List<Member> }
 
 fn list_planners(_: Admin) -> Planners { Planners { items: members_sql.list().items } }
 
+// The library's own permission for staff doesn't reach another admin. The transaction checks
+// the caller's session again, so of two admins who remove each other, the second gets 401.
 fn remove_planner(admin: Admin, edit tx: Tx, id: Str) {
-  members.remove_account(edit tx, id, members.as_staff(admin), accounts)
+  if id == admin.id { fail error.forbidden(code: "outranked") }
+  members.remove_account(edit tx, id, members.allowed_by_app(), accounts)
 }

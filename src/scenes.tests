@@ -2,7 +2,7 @@
 // simulated network and clock.
 import json
 import server/db { Schema }
-import server/scenarios { Reply, TestClient, anonymous, as_user, becomes_true }
+import server/scenarios { Reply, TestClient, anonymous, as_user, becomes_true, start }
 import server/test_db
 import ./database
 import ./main
@@ -26,6 +26,12 @@ pub fn logged_in(name: Str) -> TestClient {
 
 pub fn new_planner(name: Str) -> TestClient {
   expect logged_in("admin").post("/planners", login_body(name)).status() == 201
+  logged_in(name)
+}
+
+// Only a start adds an admin.
+pub fn new_admin(name: Str) -> TestClient {
+  start(["ADMIN_NAME={name}", "ADMIN_PASSWORD={password_of(name)}"])
   logged_in(name)
 }
 
