@@ -127,6 +127,7 @@ rows, that a recheck ever ends, or that the model's formulas are right.
   stacks with the stow's, so a result with none, written by hand, would show as a pass.
 - Each stack in a new result has a figure for lift. So a replica of a build from before that check
   can't save one.
+- The last admin is never deleted.
 
 **Only tested:**
 - That each recheck is finished and saved despite retries and crashes. That's simulated, and also run
@@ -135,6 +136,8 @@ rows, that a recheck ever ends, or that the model's formulas are right.
   is the highest version's for the latest stow, with its own forecast. The server is compared with a
   plain model of it for those, which also shows that valid requests are accepted.
 - That stows, closings and forecasts which overlap end as if they had come one at a time.
+- That of two admins who remove each other at once just one succeeds, also on two real replicas, and
+  that a removed admin stays out.
 - That a write which is sent twice is done once, and that both replies say so.
 - The model's accelerations, against cases worked out separately, and its forces, against plain statics.
 - Which of the feed, a planner and an admin may call each route, and that neither the feed nor a

@@ -166,5 +166,12 @@ pub Migrations is db.Schema {
       "recheck",
       "new.stacks is null or not jsonb_path_exists(new.stacks, '$[*] ? (!exists(@.lift_kn))')",
     ),
+
+    // Role 1 is `access.admin_role`.
+    db_rules.on_delete(
+      "an_admin_is_left",
+      "st_member",
+      "old.role < 1 or exists (select 1 from st_member where role >= 1)",
+    ).ignorable(),
   ]
 }

@@ -202,6 +202,15 @@ test "the database refuses a new result in which a stack has no figure for lift"
   })
 }
 
+test "the database refuses to delete the last admin, though a planner is left" {
+  with_server(() => {
+    _ = (new_planner("ann"), scenes.new_admin("second"))
+    expect_refused("an_admin_is_left", ["delete from st_member where name <> 'ann'"])
+    expect refusal(["delete from st_member where name = 'admin'"]) is none
+    expect_refused("an_admin_is_left", ["delete from st_member where name = 'second'"])
+  })
+}
+
 test "the rules can be added to the first release's rows, and its due recheck still runs" {
   rows: Sql = `
     insert into voyage (name, route, is_open) values ('Aurora', 'pacific', false), ('Corona', 'suez', true);

@@ -2,7 +2,8 @@
 """Runs two replicas on one database, with the largest stow and forecast that the service takes.
 
 The first replica is killed in the middle of its rechecks, and the second has to finish them. Then
-the two are sent revisions, closings and versions that race each other.
+the two are sent revisions, closings and versions that race each other, and admins who remove
+each other.
 """
 import json
 import os
@@ -42,8 +43,8 @@ def is_up(port):
         return False
 
 
-def start(port):
-    settings = {"PORT": str(port), "ADMIN_NAME": "admin", "ADMIN_PASSWORD": PASSWORD}
+def start(port, admin_name="admin"):
+    settings = {"PORT": str(port), "ADMIN_NAME": admin_name, "ADMIN_PASSWORD": PASSWORD}
     replicas.append(subprocess.Popen([os.environ["PROGRAM"]], env=os.environ | settings))
     wait_until("a replica is up", lambda: is_up(port))
 
@@ -117,6 +118,32 @@ def race(admin, feed):
         assert scheduled[number] == by_stow_first + by_version_first
 
 
+def remove_each_other():
+    """In each round, a new admin and the last round's survivor are served by different replicas."""
+
+    def log_in(name):
+        return call(FIRST, "POST", "/login", body={"name": name, "password": PASSWORD})[1]
+
+    def remove(port, admin, other):
+        try:
+            return call(port, "DELETE", f"/planners/{other['id']}", admin["token"])[0]
+        except urllib.error.HTTPError as refusal:
+            return refusal.code
+
+    survivor = log_in("admin")
+    with ThreadPoolExecutor(2) as pool:
+        for number in range(5):
+            replicas[-1].kill()
+            replicas[-1].wait()
+            start(FIRST, f"admin{number}")
+            admins = [survivor, log_in(f"admin{number}")]
+            statuses = list(pool.map(remove, [FIRST, SECOND], admins, reversed(admins)))
+            assert sorted(statuses) == [204, 401], statuses
+            survivor = admins[statuses.index(204)]
+            left = call(SECOND, "GET", "/planners", survivor["token"])[1]["items"]
+            assert [member["id"] for member in left] == [survivor["id"]]
+
+
 def main():
     start(FIRST)
     login = {"name": "admin", "password": PASSWORD}
@@ -173,6 +200,7 @@ def main():
     assert call(FIRST, "GET", f"/rechecks/{in_the_end[0]['id']}", admin)[1]["stacks"] == reports
 
     race(admin, feed)
+    remove_each_other()
 
 
 try:
