@@ -18,6 +18,9 @@ set `FORECAST_MAX_AGE_S` to a whole number of seconds, at least 1. Give every re
     export DATABASE_URL=postgres://app@localhost/lashings
     ADMIN_NAME=admin ADMIN_PASSWORD='choose a long one' out/main
 
+If you're upgrading from a build that didn't check lift, replace every replica, and don't go back. That
+build still shows an old forecast's pass, and can neither save a result nor read a flag for lift.
+
 Log in, issue the feed a key, stow a voyage, post a forecast, and see what it flags:
 
 ```sh
@@ -97,6 +100,7 @@ if the request had a password. A stow or a forecast needs no such header.
 - Every stack has a report, whose weight is the sum of its boxes' weights.
 - A stack passes if and only if its weight and its reported forces are all within their limits. No
   reported force is lower than the model's, in any tier or at any point of the forecast.
+- Lift is one of those forces in every report, and its limit is the stack's own, or else 250 kN.
 - A flagged stack names every force that's over its limit, once, with that limit, and names no other.
 - A flag for a force is in kN. It names a waypoint and a tier where the model gives just that force,
   rounded up, and for a lashing, that lashing's own tier. A flag for a weight is in kg, with no place.
@@ -135,10 +139,14 @@ rows, that a recheck ever ends, or that the model's formulas are right.
 - That a recheck reads its own stow and forecast and saves what it computed, and that the result shown
   is the highest version's for the latest stow, with its own forecast. The server is compared with a
   plain model of it for those, which also shows that valid requests are accepted.
+- That a forecast's age runs from when the route's highest version was received, and that the allowed
+  age is `FORECAST_MAX_AGE_S`, or else 24 hours.
+- That a stow and a result from before lift was checked still read back, with no figure for lift.
 - That stows, closings and forecasts which overlap end as if they had come one at a time.
 - That of two admins who remove each other at once just one succeeds, also on two real replicas, and
   that a removed admin stays out.
 - That a write which is sent twice is done once, and that both replies say so.
 - The model's accelerations, against cases worked out separately, and its forces, against plain statics.
+  That includes that a lift is never below 0.
 - Which of the feed, a planner and an admin may call each route, and that neither the feed nor a
   stranger can tell what's in a stow.
