@@ -109,8 +109,8 @@ if the request had a password. A stow or a forecast needs no such header.
 - A recheck's job either fails, or hands on all of those reports for the stow and the forecast that it
   read.
 - A voyage is `passes`, `stale` or `flagged` just when it's open and stowed, and its result is for its
-  newest version. It's `flagged` unless that result's flagged count is 0. Then it's `passes` if the
-  version is no older than the allowed age, and otherwise `stale`.
+  newest version, whose time of receipt is known. It's `flagged` unless that result's flagged count is
+  0. Then it's `passes` if the version is no older than the allowed age, and otherwise `stale`.
 - The flags shown are all of that same result's stacks that failed, and none that passed.
 
 It's also proved that every route but `POST /login` and `GET /healthz` is declared as needing a
