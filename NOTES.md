@@ -1,7 +1,10 @@
 # Notes
 
 ## Open questions about the spec
-None.
+- **How should advice be followed once every point is passed?** They all count then, so the advice has
+  a `best` for each. But a passage that both passes and orders a waypoint gets 400, so those orders
+  can't be saved "with the same points passed", as rule 10 has it. For now the planner has to take those
+  waypoints off `passed`, and the orders then flag no stack.
 
 ## Rules that must always hold
 1. Each stow is rechecked exactly once per forecast version, even after retries or a replica's crash.
@@ -15,6 +18,9 @@ None.
 7. Only the shore feed posts forecasts, and only planners see or change stows.
 8. There's always an admin left, even when two remove each other at once.
 9. No voyage is `passes` on a forecast that's older than the allowed age.
+10. If every waypoint of the advice has a `best`, then saving those as the orders, with the same points
+    passed, flags no stack under that version.
+11. No point of a forecast is left out of a recheck unless that stow's passage lists it as passed.
 
 ## Other rules
 - All planners share all voyages. An admin is a planner too. Admins come only from `ADMIN_NAME` and
@@ -28,8 +34,20 @@ None.
   if a stack's foot is below the waterline.
 - A wave's heading is measured from the ship's course, so a feed that has compass bearings has to
   convert them.
-- A forecast affects the latest stow of each open voyage on its route. Every point of it counts, even
-  one that the ship has passed.
+- A forecast affects the latest stow of each open voyage on its route. Every point of it counts,
+  but those that the stow's passage lists as passed. If that would leave none, they all count.
+- At an ordered waypoint, the order's speed replaces the ship's, and its turn is subtracted from the
+  wave's heading. An order may be faster than the ship's own speed, or too slow to steer.
+- A passage's waypoints have 1 to 100 characters, as a forecast's do, and are compared exactly. One that
+  the forecast lacks does nothing, until a version has it.
+- A passage belongs to one revision. A whole stow that's saved without one has none, whatever the last had.
+- A passage, or a list in one, that's sent as null reads back as left out. An empty one stays, so the same
+  revision sent again with `[]` for a list that was left out is another plan, and gets 409.
+- A passage that's sent alone is saved with the stow of the revision just before the one that it names.
+  If there's none, its 409 is `voyage_closed`, `wrong_revision` or `no_stow`, the first that applies.
+- Advice tries the ship's own speed and each whole knot below it, down to 6, with turns of 0, 15 and 30
+  degrees to either side. The best makes most way. Of equals it has the smaller turn, and then starboard.
+- Advice that can't be finished in 30 seconds gets 503, and never a part of the answer.
 - A stow never changes. An edit is a new stow, with the next revision.
 - A version that arrives late is still rechecked, though a higher one stays the one shown.
 - The feed numbers the versions, and none can be withdrawn. One that's numbered too high hides all
