@@ -1,8 +1,9 @@
 // A stow's plan: the ship, and every bay's stacks with their boxes and lashings. The ranges are
 // well beyond any real ship's, and are there to catch a number that's given in the wrong unit.
 import json { Json }
+import ./names { Label }
 
-pub data Plan { ship: Ship, bays: Bays }
+pub data Plan { ship: Ship, bays: Bays, passage: Passage? = none }
 pub Plan is Json { is_saved = true }
 
 // ## The ship
@@ -82,3 +83,27 @@ pub data Lashing {
 }
 
 pub type Lashings = List<Lashing> where it.size <= 8, "must have at most 8 lashings"
+
+// ## The passage
+// How far along its route the ship is, and how it will sail the rest.
+
+// In degrees. Headings run clockwise, so a turn to starboard is positive.
+pub type Turn = Int where -45 <= it <= 45
+
+pub data Order { waypoint: Label, speed_knots: Speed, turn_deg: Turn }
+
+pub type Passed = List<Label> where it.size <= 200, "must have at most 200 waypoints"
+pub type Orders = List<Order> where it.size <= 200, "must have at most 200 orders"
+
+// A list that's left out stays out, so that a passage reads back as it was sent.
+pub data Passage { passed: Passed? = none, orders: Orders? = none }
+  where names_each_once(passed, orders), "names a waypoint twice"
+
+pub Passage is Json
+
+fn names_each_once(passed: Passed?, orders: Orders?) -> Bool {
+  var named = List<Label>()
+  if passed is some(waypoints) { named.extend(waypoints) }
+  if orders is some(given) { named.extend(given.map(order => order.waypoint)) }
+  Set.of(named).size == named.size
+}

@@ -60,3 +60,72 @@ test "a plan that makes no sense is refused" {
     expect ann.put("{voyage}/stows/1", good).status() == 201
   })
 }
+
+fn stow_with(passage: Str) -> Text {
+  "{json.encode(two_stacks()).trim_suffix("}")},\"passage\":{passage}}"
+}
+
+// A passage whose waypoints all differ.
+fn long_passage(passed: Int, orders: Int) -> Text {
+  names = List.filled_by(passed, at => json.quote("p{at}"))
+  given = List.filled_by(orders, at => {
+    json.object().put("waypoint", "o{at}").put("speed_knots", 9).put("turn_deg", 0).finish()
+  })
+
+  "\{\"passed\":[{names.join(",")}],\"orders\":[{given.join(",")}]}"
+}
+
+test "a stow's passage reads back as it was sent" {
+  with_server(() => {
+    ann = new_planner("ann")
+    voyage = new_voyage(ann, "Aurora")
+    passages: List<Text> = [
+      `{}`,
+      `{"passed":[]}`,
+      `{"orders":[]}`,
+      `{"passed":["kuril","Kuril"],"orders":[{"waypoint":"gulf","speed_knots":16.5,"turn_deg":45}]}`,
+      `{"orders":[{"waypoint":"b","speed_knots":0,"turn_deg":-45},`
+        + `{"waypoint":"a","speed_knots":50,"turn_deg":0}]}`,
+      long_passage(200, 200),
+    ]
+
+    for at, passage in passages {
+      stow = "{voyage}/stows/{at + 1}"
+      expect ann.put(stow, stow_with(passage)).status() == 201
+      expect ann.get(stow).body == stow_with(passage)
+      expect ann.put(stow, stow_with(passage)).status() == 204
+      expect put_stow(ann, voyage, at + 1, two_stacks()).status() == 409
+    }
+  })
+}
+
+test "a passage that makes no sense is refused" {
+  with_server(() => {
+    ann = new_planner("ann")
+    voyage = new_voyage(ann, "Aurora")
+    good = `{"passed":["kuril"],"orders":[{"waypoint":"gulf","speed_knots":16,"turn_deg":30}]}`
+    mistakes: [(Str, Str)] = [
+      (`"turn_deg":30`, `"turn_deg":46`),
+      (`"turn_deg":30`, `"turn_deg":-46`),
+      (`"turn_deg":30`, `"turn_deg":7.5`),
+      (`,"turn_deg":30`, ""),
+      (`"speed_knots":16`, `"speed_knots":50.1`),
+      (`"speed_knots":16`, `"speed_knots":-1`),
+      (`"speed_knots":16,`, ""),
+      (`"waypoint":"gulf",`, ""),
+      (`"gulf"`, `"kuril"`),
+      (`"kuril"`, `"kuril","kuril"`),
+      (`"kuril"`, `""`),
+      (`"orders":[`, `"orders":[{"waypoint":"gulf","speed_knots":9,"turn_deg":0},`),
+      (`"orders"`, `"order"`),
+    ]
+
+    refused = mistakes.map(((right, wrong)) => good.replace(right, wrong))
+      + [long_passage(201, 0), long_passage(0, 201)]
+    for passage in refused {
+      expect ann.put("{voyage}/stows/1", stow_with(passage)).status() == 400
+    }
+
+    expect ann.put("{voyage}/stows/1", stow_with(good)).status() == 201
+  })
+}

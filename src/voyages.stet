@@ -1,4 +1,4 @@
-// A voyage is one passage along a route, and is what planners build a stow for.
+// A voyage is one trip along a route, and is what planners build a stow for.
 import error
 import json { Json }
 import sql { Row }
