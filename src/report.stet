@@ -1,7 +1,7 @@
-// Judges each stack of a stow against its limits, at every point of a forecast.
+// Judges each stack of a stow against its limits, at every point of a forecast that counts.
 import json { Json }
 import ./forces { Forces }
-import ./motion
+import ./passage
 import ./plan { Bay, Plan, Stack }
 import ./sea { Points }
 
@@ -160,12 +160,13 @@ pub fn check_stow(stow: Plan, points: Points) -> List<StackReport> {
     }
   }
 
-  // With `is_true_of`, this says that no stack which passes is overloaded anywhere on the route.
+  // With `is_true_of`, this says that no stack which passes is overloaded at a point that counts.
   claim every report in result {
     any bay in stow.bays {
       any stack in bay.stacks {
         is_true_of(report, bay.number, stack) and every point in points {
-          covers(report, forces.in_stack(bay.forward_m, stack, motion.in_sea(stow.ship, point)))
+          not passage.counts(stow, points, point)
+            or covers(report, forces.in_stack(bay.forward_m, stack, passage.motion_at(stow, point)))
         }
       }
     }
@@ -177,32 +178,35 @@ pub fn check_stow(stow: Plan, points: Points) -> List<StackReport> {
       any stack in bay.stacks {
         is_true_of(report, bay.number, stack) and every breach in report.breaches {
           breach.force == :weight or any point in points {
-            is_met_at(
-              breach,
-              point.waypoint,
-              forces.in_stack(bay.forward_m, stack, motion.in_sea(stow.ship, point)),
-            )
+            passage.counts(stow, points, point)
+              and is_met_at(
+                breach,
+                point.waypoint,
+                forces.in_stack(bay.forward_m, stack, passage.motion_at(stow, point)),
+              )
           }
         }
       }
     }
   }
 
-  motions = points.map(point => motion.in_sea(stow.ship, point))
+  counted = passage.counted_points(stow, points)
+  motions = counted.map(point => passage.motion_at(stow, point))
   stow.bays.flat_map(bay => bay.stacks.map(stack => {
-    route = List.filled_by(points.size, at => Waypoint {
-      name: points[at].waypoint,
+    route = List.filled_by(counted.size, at => Waypoint {
+      name: counted[at].waypoint,
       forces: forces.in_stack(bay.forward_m, stack, motions[at]),
     })
 
     report = judge(bay.number, stack, route)
     prove every breach in report.breaches {
       breach.force == :weight or any point in points {
-        is_met_at(
-          breach,
-          point.waypoint,
-          forces.in_stack(bay.forward_m, stack, motion.in_sea(stow.ship, point)),
-        )
+        passage.counts(stow, points, point)
+          and is_met_at(
+            breach,
+            point.waypoint,
+            forces.in_stack(bay.forward_m, stack, passage.motion_at(stow, point)),
+          )
       }
     }
 

@@ -1,5 +1,8 @@
 // A ship, stacks, plans and seas for the tests to start from.
-import ./plan { Bay, BoxWeight, Container, Lashing, Limits, Plan, RowNumber, Ship, Stack, Tier }
+import ./plan {
+  Bay, BoxWeight, Container, Lashing, Limits, Order, Passage, Plan, RowNumber, Ship, Speed, Stack,
+  Tier, Turn,
+}
 import ./sea { Heading, Point, WaveHeight, WavePeriod }
 
 pub const ship: Ship = Ship { length_m: 330.0, beam_m: 48.0, gm_m: 2.5, speed_knots: 18.0 }
@@ -54,6 +57,28 @@ pub fn point(height_m: WaveHeight, period_s: WavePeriod, heading_deg: Heading) -
     wave_period_s: period_s,
     wave_heading_deg: heading_deg,
   }
+}
+
+// README.md's stack is flagged at the first two, unless the ship slows or turns.
+pub fn three_points() -> List<Point> {
+  [
+    Point { ..point(6.0, 12.0, 0.0), waypoint: "kuril" },
+    Point { ..point(9.0, 12.0, 90.0), waypoint: "aleutians" },
+    Point { ..point(2.0, 10.0, 180.0), waypoint: "gulf" },
+  ]
+}
+
+pub fn order(waypoint: Str, speed_knots: Speed, turn_deg: Turn) -> Order {
+  Order { waypoint, speed_knots, turn_deg }
+}
+
+// It takes README.md's stack through `three_points`.
+pub fn safe_passage() -> Passage {
+  Passage { orders: [order("kuril", 16.0, 0), order("aleutians", 18.0, 30)] }
+}
+
+pub fn readme_plan(take passage: Passage? = none) -> Plan {
+  Plan { ..plan_of([readme_stack()]), passage }
 }
 
 pub fn is_near(found: F64, expected: F64) -> Bool {
