@@ -16,8 +16,7 @@ fn quartering_gale() -> Point { Point { ..point(9.0, 14.0, 45.0), waypoint: "ale
 
 // Posts a forecast of one point, and waits for its rechecks.
 fn forecast(feed: TestClient, version: Int, only: Point) {
-  body = json.object().put("route", "pacific").put("version", version).put("points", [only])
-  expect feed.post("/forecasts", body.finish()).status() == 201
+  scenes.post_points(feed, version, [only])
   wait_for_rechecks()
 }
 
@@ -102,6 +101,7 @@ test "a result from before lift was checked reads back with no figure, and isn't
     wait_for_rechecks()
     expect ann.get("{voyage}/flags").text_at("standing") == "passes"
     expect ann.get("{voyage}/rechecks").int_at("items.size") == 1
+    expect ann.get("/rechecks/1").json_at("passage") == "null"
     expect ann.get("/rechecks/1").json_at("stacks")
       == `[{"bay":14,"row":2,"passes":true,"weight_kg":50000,`
         + `"racking_kn":76,"corner_post_kn":657,"lashings_kn":[],"breaches":[]}]`

@@ -10,6 +10,7 @@ import server/http
 import server/owned
 import server/verbs { Verbs }
 import ./access { Planner }
+import ./plan { Passage }
 import ./report { StackReport }
 import ./sea { Points }
 import ./standing { Standing }
@@ -159,6 +160,7 @@ VoyageFlags is Json { writes_null = true }
 spec fn Outcome.has_the_flags_of(self, whole: Outcome) -> Bool {
   identical(@recheck, whole.recheck)
     and identical(@forecast, whole.forecast)
+    and identical(@passage, whole.passage)
     and match whole.stacks {
       some(all) => @stacks is some(shown) and shown == all.filter(stack => not stack.passes)
       none => @stacks is none
@@ -213,13 +215,15 @@ fn list_rechecks(_: Planner, edit tx: Tx, id: Int, paging: Paging) -> Page<Reche
 
 data Forecast is Json { route: Text, version: Int, received_at: Moment, points: Points }
 
-data Outcome { recheck: Recheck, forecast: Forecast, stacks: List<StackReport>? }
+// The forecast is whole, as the feed sent it, whatever the stow's passage made of it.
+data Outcome { recheck: Recheck, forecast: Forecast, passage: Passage?, stacks: List<StackReport>? }
 Outcome is Json { writes_null = true }
 
 data StoredOutcome is Row {
   recheck: Recheck,
   received_at: Moment,
   points: AsText<Points>,
+  passage: AsText<Passage>?,
   stacks: AsText<List<StackReport>>?,
 }
 
@@ -232,14 +236,18 @@ fn outcome_of(edit tx: Tx, recheck_id: Int) -> Outcome {
         and result.forecast.route == stored.recheck.route
         and result.forecast.version == stored.recheck.version
         and identical(result.forecast.points, stored.points.value)
+        and identical(result.passage, stored.passage?.value)
     }
   }
 
-  StoredOutcome { recheck, received_at, points, stacks } = error.found(tx.one<StoredOutcome>("""
-    select recheck.*, received_at, points
-    from {access.rechecks()} join {access.forecasts()} using (route, version)
-    where recheck.id = {recheck_id}
-    """))
+  StoredOutcome { recheck, received_at, points, passage, stacks } = error.found(
+    tx.one<StoredOutcome>("""
+      select recheck.*, received_at, points, plan -> 'passage' as passage
+      from {access.rechecks()} join {access.forecasts()} using (route, version)
+        join {access.stows()} using (voyage_id, revision)
+      where recheck.id = {recheck_id}
+      """)
+  )
 
   forecast = Forecast {
     route: recheck.route,
@@ -248,7 +256,7 @@ fn outcome_of(edit tx: Tx, recheck_id: Int) -> Outcome {
     points: points.value,
   }
 
-  Outcome { recheck, forecast, stacks: stacks?.value }
+  Outcome { recheck, forecast, passage: passage?.value, stacks: stacks?.value }
 }
 
 fn show_recheck(_: Planner, edit tx: Tx, id: Int) -> Outcome { outcome_of(edit tx, id) }

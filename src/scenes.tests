@@ -7,6 +7,7 @@ import server/test_db
 import ./database
 import ./main
 import ./plan { Plan }
+import ./sea { Point }
 
 pub const settings: [Str] = ["ADMIN_NAME=admin", "ADMIN_PASSWORD=the password of admin"]
 
@@ -65,6 +66,11 @@ pub fn post_forecast(
   route: Str = "pacific",
 ) -> Reply {
   feed.post("/forecasts", forecast_json(version, height_m, route))
+}
+
+pub fn post_points(feed: TestClient, version: Int, points: [Point]) {
+  body = json.object().put("route", "pacific").put("version", version).put("points", points)
+  expect feed.post("/forecasts", body.finish()).status() == 201
 }
 
 // Returns the voyage's path.
