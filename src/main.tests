@@ -2,7 +2,7 @@ import json
 import server/access_test { Customer }
 import server/scenarios { anonymous, wait }
 import server/two_worlds
-import ./plan { Limits, Stack }
+import ./plan { Limits, Passage, Plan, Stack }
 import ./samples { lashing, plan_of, stack }
 import ./scenes {
   logged_in, new_feed, new_planner, new_voyage, post_forecast, put_stow, wait_for_rechecks,
@@ -15,7 +15,10 @@ fn set_up_planner(name: Str) -> Customer {
   (admin, planner, feed) = (logged_in("admin"), new_planner(name), new_feed())
   rated = Stack { ..stack(2, [9_000]), limits: Limits { ..samples.limits, lift_kn: 300 } }
   stow = plan_of([stack(1, [30_000, 28_000], [lashing(1), lashing(2)]), rated])
-  _ = put_stow(planner, new_voyage(planner, name, name), 1, stow)
+  voyage = new_voyage(planner, name, name)
+  passage = Passage { ..samples.safe_passage(), passed: ["tokyo", "sendai"] }
+  _ = put_stow(planner, voyage, 1, Plan { ..stow, passage })
+  _ = scenes.put_passage(planner, voyage, 2, passage)
   _ = post_forecast(feed, 1, 9.0, name)
   wait_for_rechecks()
 
@@ -62,6 +65,8 @@ test "neither the feed nor a stranger can tell what's in a stow, or whether it p
       () => put_stow(ann, voyage, 1, plan_of([stack(1, [9_000])])),
       () => put_stow(ann, voyage, 1, plan_of([stack(1, [90_000, 90_000]), stack(2, [9_000])])),
     )
+
+    for outsider in [feed, anonymous()] { _ = scenes.put_passage(outsider, voyage, 2, Passage {}) }
 
     // A new version, a repeat and a conflict, and then one more once there are results.
     for (version, height_m) in [(1, 9.0), (1, 9.0), (1, 2.0), (2, 2.0)] {

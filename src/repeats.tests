@@ -1,12 +1,12 @@
 // A client that gets no reply sends its write again, under the same idempotency-key. The write has
 // to be done once, and the client has to be told that it was, and never that it was refused.
 import tasks
-import server/scenarios { Reply, kill, start }
+import server/scenarios { kill, start }
 import server/test_db
-import ./samples { two_stacks }
+import ./samples { safe_passage, two_stacks }
 import ./scenes {
-  key_body, logged_in, login_body, new_feed, new_planner, new_voyage, post_forecast, put_stow,
-  with_server,
+  answer_in, key_body, logged_in, login_body, new_feed, new_planner, new_voyage, post_forecast,
+  put_passage, put_stow, with_server,
 }
 
 with scenarios
@@ -17,6 +17,7 @@ table Write      | answer: Str | answer_to_repeat: Str | rows_added: Int {
   add_voyage     | "201"       | "201"                 | 1
   close_voyage   | "204"       | "204"                 | 0
   save_stow      | "201"       | "204"                 | 1
+  save_passage   | "201"       | "204"                 | 1
   post_forecast  | "201"       | "200"                 | 1
   add_planner    | "201"       | "409 already_done"    | 1
   remove_planner | "204"       | "204"                 | -1
@@ -25,10 +26,6 @@ table Write      | answer: Str | answer_to_repeat: Str | rows_added: Int {
 }
 
 type Timing = at_once | afterward | after_a_crash
-
-fn answer_in(reply: Reply) -> Text {
-  if reply.status() == 409 { "409 {reply.text_at("code")}" } else { "{reply.status()}" }
-}
 
 fn row_count() -> Int {
   test_db.rows("""
@@ -45,6 +42,7 @@ test "a write that's sent twice is done once, and both replies say that it was" 
     admin = logged_in("admin").with_header("idempotency-key", "once")
     ann_id = admin.get("/planners").text_at("items.1.id")
     key_id = admin.get("/feed-keys").text_at("items.0.id")
+    if write == :save_passage { _ = put_stow(admin, voyage, 1, two_stacks()) }
     rows_before = row_count()
 
     answers = tasks.map_index(2, at => {
@@ -58,6 +56,7 @@ test "a write that's sent twice is done once, and both replies say that it was" 
         :add_voyage => admin.post("/voyages", `{"name":"Borealis","route":"suez"}`)
         :close_voyage => admin.post("{voyage}/close", "")
         :save_stow => put_stow(admin, voyage, 1, two_stacks())
+        :save_passage => put_passage(admin, voyage, 2, safe_passage())
         :post_forecast => post_forecast(feed, 1, 2.0)
         :add_planner => admin.post("/planners", login_body("bo"))
         :remove_planner => admin.delete("/planners/{ann_id}")

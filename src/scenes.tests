@@ -6,7 +6,7 @@ import server/scenarios { Reply, TestClient, anonymous, as_user, becomes_true, s
 import server/test_db
 import ./database
 import ./main
-import ./plan { Plan }
+import ./plan { Passage, Plan }
 import ./sea { Point }
 
 pub const settings: [Str] = ["ADMIN_NAME=admin", "ADMIN_PASSWORD=the password of admin"]
@@ -81,6 +81,15 @@ pub fn new_voyage(planner: TestClient, name: Str, route: Str = "pacific") -> Tex
 
 pub fn put_stow(planner: TestClient, voyage: Str, revision: Int, stow: Plan) -> Reply {
   planner.put("{voyage}/stows/{revision}", json.encode(stow))
+}
+
+pub fn put_passage(planner: TestClient, voyage: Str, revision: Int, passage: Passage) -> Reply {
+  planner.put("{voyage}/passages/{revision}", json.encode(passage))
+}
+
+// As in "201" or "409 voyage_closed".
+pub fn answer_in(reply: Reply) -> Text {
+  if reply.status() == 409 { "409 {reply.text_at("code")}" } else { "{reply.status()}" }
 }
 
 // Long enough for another replica to take over from one that has died.

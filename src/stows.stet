@@ -5,14 +5,15 @@ import server/db { Tx }
 import server/http { Response }
 import server/verbs { Verbs }
 import ./access { Planner }
-import ./plan { Plan }
+import ./plan { Passage, Plan }
 import ./rechecks
-import ./voyages
+import ./voyages { Voyage }
 
 pub fn add_routes(edit router: http.Router<Text>) {
   router.with(http.Options { max_body: 16 << 20, cpu: 2s }, group => {
     // The revision already tells a repeat, however late it comes.
     group.change("PUT /voyages/:voyage_id/stows/:revision", save_stow, key: :ignored)
+    group.change("PUT /voyages/:voyage_id/passages/:revision", save_passage, key: :ignored)
     group.query("GET /voyages/:voyage_id/stows/:revision", show_stow)
   })
 }
@@ -40,15 +41,7 @@ fn save_stow(planner: Planner, edit tx: Tx, voyage_id: Int, revision: Int, new: 
     )
   }
 
-  if not voyage.is_open {
-    fail error.conflict("The voyage is closed.", code: "voyage_closed")
-  }
-
-  next_revision = (voyage.revision else 0) + 1
-  if revision != next_revision {
-    fail error.conflict("The next revision is {next_revision}.", code: "wrong_revision")
-  }
-
+  check_is_next(voyage, revision)
   tx.execute("""
     insert into {access.stows_for_planner(planner)} (voyage_id, revision, plan)
     values ({voyage_id}, {revision}, {AsText(new)})
@@ -56,4 +49,29 @@ fn save_stow(planner: Planner, edit tx: Tx, voyage_id: Int, revision: Int, new: 
   voyages.set_revision(edit tx, planner, voyage_id, revision)
   rechecks.schedule_for_stow(edit tx, voyage.route, voyage_id, revision)
   http.empty(201)
+}
+
+fn check_is_next(voyage: Voyage, revision: Int) {
+  voyage.check_is_open()
+  next_revision = (voyage.revision else 0) + 1
+  if revision != next_revision {
+    fail error.conflict("The next revision is {next_revision}.", code: "wrong_revision")
+  }
+}
+
+// It starts from the revision before the one that's named, and not from the latest, so that a late
+// repeat is still the same plan.
+fn save_passage(
+  planner: Planner,
+  edit tx: Tx,
+  voyage_id: Int,
+  revision: Int,
+  new: Passage,
+) -> Response {
+  previous = (if revision > 1 { find_plan(edit tx, voyage_id, revision - 1) } else { none }) else {
+    check_is_next(voyages.get(edit tx, voyage_id), revision)
+    fail voyages.no_stow()
+  }
+
+  save_stow(planner, edit tx, voyage_id, revision, Plan { ..previous, passage: new })
 }

@@ -99,7 +99,7 @@ test "a stow's passage reads back as it was sent" {
   })
 }
 
-test "a passage that makes no sense is refused" {
+test "a passage that makes no sense is refused, in a stow or alone" {
   with_server(() => {
     ann = new_planner("ann")
     voyage = new_voyage(ann, "Aurora")
@@ -116,6 +116,7 @@ test "a passage that makes no sense is refused" {
       (`"gulf"`, `"kuril"`),
       (`"kuril"`, `"kuril","kuril"`),
       (`"kuril"`, `""`),
+      (`"kuril"`, `"ku\u0000ril"`),
       (`"orders":[`, `"orders":[{"waypoint":"gulf","speed_knots":9,"turn_deg":0},`),
       (`"orders"`, `"order"`),
     ]
@@ -127,5 +128,11 @@ test "a passage that makes no sense is refused" {
     }
 
     expect ann.put("{voyage}/stows/1", stow_with(good)).status() == 201
+    for passage in refused {
+      expect ann.put("{voyage}/passages/2", passage).status() == 400
+    }
+
+    expect ann.get("{voyage}/stows/2").status() == 404
+    expect ann.put("{voyage}/passages/2", good).status() == 201
   })
 }

@@ -22,6 +22,14 @@ pub Voyage is Row
 // Fails with 404 if there's no such voyage.
 pub fn get(edit tx: Tx, id: Int) -> Voyage { error.found(tx.find<Voyage>(access.voyages(), id)) }
 
+pub fn Voyage.check_is_open(self) {
+  if not @is_open {
+    fail error.conflict("The voyage is closed.", code: "voyage_closed")
+  }
+}
+
+pub fn no_stow() -> error.Error { error.conflict("The voyage has no stow.", code: "no_stow") }
+
 pub fn set_revision(edit tx: Tx, planner: Planner, id: Int, revision: Int) {
   tx.must_change(
     "update {access.voyages_for_planner(planner)} set revision = {revision} where id = {id}"
