@@ -173,5 +173,22 @@ pub Migrations is db.Schema {
       "st_member",
       "old.role < 1 or exists (select 1 from st_member where role >= 1)",
     ).ignorable(),
+
+    // A build from before passages reads a stow as if it had none, and so could pass one for good
+    // whose orders overload it. It doesn't set this column, so the recheck stays due for a newer
+    // one.
+    db.step(
+      "add_knew_of_passages",
+      "alter table recheck add column knew_of_passages boolean not null default false",
+    ),
+    db_rules.on_update(
+      "result_follows_passage",
+      "recheck",
+      """
+        new.stacks is null or new.knew_of_passages or not exists (
+          select 1 from stow
+          where voyage_id = new.voyage_id and revision = new.revision and plan -> 'passage' is not null)
+        """,
+    ),
   ]
 }

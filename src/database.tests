@@ -202,6 +202,30 @@ test "the database refuses a new result in which a stack has no figure for lift"
   })
 }
 
+test "the database refuses a result for a stow with a passage, from a build that ignores those" {
+  with_rows(() => {
+    stow: Statement = `insert into stow (voyage_id, revision, plan) values (1, 3, '{"passage":{}}')`
+    expect refusal([
+      stow,
+      "update voyage set revision = 3 where id = 1",
+      "insert into recheck (voyage_id, revision, route, version) values (1, 3, 'pacific', 2)",
+    ]) is none
+
+    expect_refused("result_follows_passage", [
+      "update recheck set checked_at = now(), flagged_count = 0, stacks = '[]' where id = 3",
+    ])
+    expect refusal([
+      """
+        update recheck set checked_at = now(), flagged_count = 0, stacks = '[]', knew_of_passages = true
+        where id = 3
+        """,
+    ]) is none
+
+    // Such a build is still right about a stow that has none.
+    expect refusal([result_with_count(1)]) is none
+  })
+}
+
 test "the database refuses to delete the last admin, though a planner is left" {
   with_server(() => {
     _ = (new_planner("ann"), scenes.new_admin("second"))

@@ -91,7 +91,7 @@ fn save(edit tx: Tx, found: Due?, stacks: List<StackReport>) {
   tx.execute("""
     update {access.rechecks_to_run()}
     set checked_at = now(), flagged_count = {stacks.count(stack => not stack.passes)},
-      stacks = {AsText(stacks)}
+      stacks = {AsText(stacks)}, knew_of_passages = true
     where id = {due.id} and checked_at is null
     """)
 }
