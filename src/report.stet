@@ -149,7 +149,32 @@ spec fn is_met_at(breach: Reading, waypoint: Text, found: Forces) -> Bool {
   }
 }
 
+// Neither the stack's weight nor any of these forces is over its limit.
+pub spec fn withstands(stack: Stack, found: Forces) -> Bool {
+  total_weight(stack) <= stack.limits.weight_kg
+    and found.racking.kn <= stack.limits.racking_kn
+    and found.corner_post.kn <= stack.limits.corner_post_kn
+    and found.lift.kn <= lift_limit(stack)
+    and found.lashings_kn.size == stack.lashings.size
+    and every at, lashing in stack.lashings { found.lashings_kn[at] <= lashing.limit_kn }
+}
+
 // ## Checking
+
+// Returns the most by which the stack is over a limit, in that limit's unit. It passes at 0 or
+// less.
+pub fn excess(stack: Stack, found: Forces) -> Int {
+  require found.lashings_kn.size == stack.lashings.size
+  claim (result <= 0) == withstands(stack, found)
+
+  weight = weight_reading(stack)
+  var most = weight.value - weight.limit
+  most = max(most, found.racking.kn - stack.limits.racking_kn)
+  most = max(most, found.corner_post.kn - stack.limits.corner_post_kn)
+  most = max(most, found.lift.kn - (stack.limits.lift_kn else plan.usual_lift_kn))
+  for at, lashing in stack.lashings { most = max(most, found.lashings_kn[at] - lashing.limit_kn) }
+  most
+}
 
 // Returns a report for each stack, in the plan's order.
 pub fn check_stow(stow: Plan, points: Points) -> List<StackReport> {
