@@ -11,6 +11,7 @@ import server/session
 import server/session_sql
 import ./access
 import ./accounts
+import ./advice
 import ./database
 import ./feed_keys
 import ./forecasts
@@ -28,6 +29,7 @@ fn add_routes(edit router: http.Router<Text>) {
   }
 
   accounts.add_routes(edit router)
+  advice.add_routes(edit router)
   feed_keys.add_routes(edit router)
   forecasts.add_routes(edit router)
   results.add_routes(edit router)

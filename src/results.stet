@@ -44,7 +44,7 @@ pub fn Freshness.from_settings() -> Freshness {
   Freshness { max_age: seconds.map(n => Duration.from_seconds(n)) else 24h }
 }
 
-fn max_forecast_age() -> Duration { settings.Given<Freshness>.get().max_age }
+pub fn max_forecast_age() -> Duration { settings.Given<Freshness>.get().max_age }
 
 // Both times are by the database's clock, so replicas agree on a forecast's age.
 data Progress is Row {
