@@ -5,79 +5,13 @@ The first replica is killed in the middle of its rechecks, and the second has to
 the two are sent revisions, closings and versions that race each other, and admins who remove
 each other.
 """
-import json
 import os
-import subprocess
-import time
 import urllib.error
-import urllib.request
 from concurrent.futures import ThreadPoolExecutor
 
-PASSWORD = "the password of the admin"
+from service import PASSWORD, call, largest_forecast, largest_plan, largest_stack, replicas, start, stop_all, wait_until
+
 FIRST, SECOND = int(os.environ["PORT"]), int(os.environ["PORT"]) + 1
-replicas = []
-
-
-def call(port, method, path, token=None, body=None):
-    headers = {"content-type": "application/json"}
-    if token:
-        headers["authorization"] = f"Bearer {token}"
-    data = None if body is None else json.dumps(body).encode()
-    request = urllib.request.Request(f"http://127.0.0.1:{port}{path}", data, headers, method=method)
-    with urllib.request.urlopen(request, timeout=60) as reply:
-        text = reply.read()
-        return reply.status, json.loads(text) if text.startswith(b"{") else None
-
-
-def wait_until(what, holds):
-    deadline = time.monotonic() + 120
-    while not holds():
-        assert time.monotonic() < deadline, f"gave up waiting until {what}"
-        time.sleep(0.05)
-
-
-def is_up(port):
-    try:
-        return call(port, "GET", "/healthz")[0] == 200
-    except (urllib.error.URLError, ConnectionError):
-        return False
-
-
-def start(port, admin_name="admin"):
-    settings = {"PORT": str(port), "ADMIN_NAME": admin_name, "ADMIN_PASSWORD": PASSWORD}
-    replicas.append(subprocess.Popen([os.environ["PROGRAM"]], env=os.environ | settings))
-    wait_until("a replica is up", lambda: is_up(port))
-
-
-def largest_stack(bay, row):
-    """In a gale it breaks every limit that it has, which makes the largest report."""
-    return {
-        "row": row,
-        "starboard_m": 2.5 * row - 49.25,
-        "base_m": 18.5,
-        "limits": {"weight_kg": 150_000, "racking_kn": 150, "corner_post_kn": 848, "lift_kn": 300},
-        "boxes": [
-            {"tier": tier, "weight_kg": 20_000 + 40 * bay + row + tier, "height_m": 2.896}
-            for tier in range(1, 16)
-        ],
-        "lashings": [
-            {"tier": tier, "angle_deg": 47.5, "stiffness_kn_per_mm": 13.75, "limit_kn": 1}
-            for tier in range(1, 9)
-        ],
-    }
-
-
-def largest_forecast(version):
-    points = [
-        {
-            "waypoint": f"{at:03}".ljust(100, "w"),
-            "wave_height_m": 8 + version / 10,
-            "wave_period_s": 5 + at % 15,
-            "wave_heading_deg": at * 1.8,
-        }
-        for at in range(200)
-    ]
-    return {"route": "pacific", "version": version, "points": points}
 
 
 def race(admin, feed):
@@ -152,11 +86,7 @@ def main():
     added = call(FIRST, "POST", "/voyages", admin, {"name": "Aurora", "route": "pacific"})[1]
     voyage = f"/voyages/{added['id']}"
 
-    bays = [
-        {"number": bay, "forward_m": 6 * bay - 297, "stacks": [largest_stack(bay, row) for row in range(40)]}
-        for bay in range(100)
-    ]
-    plan = {"ship": {"length_m": 600, "beam_m": 100, "gm_m": 4, "speed_knots": 18}, "bays": bays}
+    plan = largest_plan()
     assert call(FIRST, "PUT", f"{voyage}/stows/1", admin, plan)[0] == 201
     assert call(FIRST, "PUT", f"{voyage}/stows/1", admin, plan)[0] == 204
     assert call(FIRST, "GET", f"{voyage}/stows/1", admin)[1] == plan
@@ -194,7 +124,7 @@ def main():
     assert seen["standing"] == "flagged"
     assert seen["flags"]["forecast"]["points"] == largest_forecast(7)["points"]
     reports = seen["flags"]["stacks"]
-    weights = [sum(box["weight_kg"] for box in stack["boxes"]) for bay in bays for stack in bay["stacks"]]
+    weights = [sum(box["weight_kg"] for box in stack["boxes"]) for bay in plan["bays"] for stack in bay["stacks"]]
     assert [report["weight_kg"] for report in reports] == weights
     assert all(len(report["breaches"]) == 12 for report in reports)
     assert call(FIRST, "GET", f"/rechecks/{in_the_end[0]['id']}", admin)[1]["stacks"] == reports
@@ -206,6 +136,4 @@ def main():
 try:
     main()
 finally:
-    for replica in replicas:
-        replica.kill()
-        replica.wait()
+    stop_all()
