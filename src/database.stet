@@ -181,11 +181,13 @@ pub Migrations is db.Schema {
       "add_knew_of_passages",
       "alter table recheck add column knew_of_passages boolean not null default false",
     ),
+
+    // It doesn't name `stacks`, since a rule with a subquery copies each column that it names.
     db_rules.on_update(
       "result_follows_passage",
       "recheck",
       """
-        new.stacks is null or new.knew_of_passages or not exists (
+        new.checked_at is null or new.knew_of_passages or not exists (
           select 1 from stow
           where voyage_id = new.voyage_id and revision = new.revision and plan -> 'passage' is not null)
         """,
