@@ -13,15 +13,13 @@ import ./plan { Plan }
 import ./remedies { Remedy }
 import ./results
 import ./sea { Points }
-import ./stows
 import ./voyages
 
 const time_allowed = 30s
 
 pub fn add_routes(edit router: http.Router<Text>) {
-  // The library's own limit gives 504, so it comes later than ours. The CPU time is for reading the
-  // largest stow.
-  router.with(http.Options { time_limit: 2 * time_allowed, cpu: 2s }, group => {
+  // The library's own limit gives 504, so it comes later than ours.
+  router.with(http.Options { time_limit: 2 * time_allowed }, group => {
     group.read("GET /voyages/:id/advice", show_advice)
   })
 }
@@ -30,11 +28,18 @@ data Advice is Json { revision: Int, version: Int, is_stale: Bool, waypoints: Li
 
 fn show_advice(_: Planner, request: http.Request, id: Int) -> Advice {
   tasks.limit_waits(time_allowed, () => {
-    Basis { revision, stow, forecast } = db.snapshot(tx => basis_of(edit tx, id))
+    Basis { revision, plan_json, forecast } = db.snapshot(tx => basis_of(edit tx, id))
 
     // On a thread of its own, and with no connection held, so that it holds up no other request.
-    // If time runs out, this fails with 503.
-    waypoints = request.compute(() => remedies.for_stow(stow, forecast.points.value))
+    // Even decoding a large stow would. If time runs out, this fails with 503.
+    waypoints = request.compute(() => {
+      stow = json.decode<Plan>(plan_json) catch why {
+        fail error.other("a stow can't be read: {why}")
+      }
+
+      remedies.for_stow(stow, forecast.points.value)
+    })
+
     is_stale = forecast.read_at - forecast.received_at > results.max_forecast_age()
     Advice { revision, version: forecast.version, is_stale, waypoints }
   })
@@ -43,7 +48,7 @@ fn show_advice(_: Planner, request: http.Request, id: Int) -> Advice {
 // Both times are by the database's clock, as a standing's are.
 data Newest is Row { version: Int, points: AsText<Points>, received_at: Moment, read_at: Moment }
 
-data Basis { revision: Int, stow: Plan, forecast: Newest }
+data Basis { revision: Int, plan_json: Text, forecast: Newest }
 
 fn basis_of(edit tx: Tx, voyage_id: Int) -> Basis {
   voyage = voyages.get(edit tx, voyage_id)
@@ -55,5 +60,9 @@ fn basis_of(edit tx: Tx, voyage_id: Int) -> Basis {
     """)
     else fail error.conflict("The voyage's route has no forecast.", code: "no_forecast")
 
-  Basis { revision, stow: row.required(stows.find_plan(edit tx, voyage_id, revision)), forecast }
+  plan_json = row.required(tx.one<Text>("""
+    select plan::text from {access.stows()} where voyage_id = {voyage_id} and revision = {revision}
+    """))
+
+  Basis { revision, plan_json, forecast }
 }

@@ -18,7 +18,7 @@ pub fn add_routes(edit router: http.Router<Text>) {
   })
 }
 
-pub fn find_plan(edit tx: Tx, voyage_id: Int, revision: Int) -> Plan? {
+fn find_plan(edit tx: Tx, voyage_id: Int, revision: Int) -> Plan? {
   stored = try tx.one<AsText<Plan>>("""
     select plan from {access.stows()} where voyage_id = {voyage_id} and revision = {revision}
     """)
