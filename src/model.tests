@@ -1,11 +1,12 @@
 // A plain model of the service, written from NOTES.md, for the server to be compared with. It calls
 // none of the service's code, and knows which stacks fail without working out a force.
+import json
 import server/scenarios { TestClient, kill, move_clock, start }
-import ./plan { Plan }
-import ./samples { lashing, plan_of, stack }
+import ./plan { Passage, Plan }
+import ./samples { lashing, order, plan_of, stack }
 import ./scenes {
-  new_feed, new_planner, new_voyage, post_forecast, put_stow, stored_rechecks, wait_for_rechecks,
-  with_server,
+  new_feed, new_planner, new_voyage, post_forecast, put_passage, put_stow, stored_rechecks,
+  wait_for_rechecks, with_server,
 }
 
 with scenarios
@@ -29,15 +30,30 @@ pub table Sea | height_m: F64 {
 // Row 1 always holds. Row 2 is tall, and fails in a gale. Row 3 is over its weight in any sea.
 pub type Load = light | tall | overweight
 
-table flagged_rows(load: Load, sea: Sea) -> List<Int> {
-  :light      | _     => []
-  :tall       | :calm => []
-  :tall       | :gale => [2]
-  :overweight | :calm => [3]
-  :overweight | :gale => [2, 3]
+// What a stow's passage says of a forecast's one point. Turning there saves row 2. Having passed it
+// doesn't, since no other point would be left.
+pub type Course = turned | passed
+
+fn Course.passage(self) -> Passage {
+  match self {
+    :turned => Passage { orders: [order("dateline", 18.0, 30)] }
+    :passed => Passage { passed: ["dateline"] }
+  }
 }
 
-// Each stow's first stack has a weight of its own, so a result shows which stow it's of.
+table rows_that_fail(load: Load, sea: Sea, is_turned: Bool) -> List<Int> {
+  :light      | _     | _     => []
+  :tall       | :gale | false => [2]
+  :tall       | _     | _     => []
+  :overweight | :gale | false => [2, 3]
+  :overweight | _     | _     => [3]
+}
+
+fn flagged_rows(stow: Stow, sea: Sea) -> List<Int> {
+  rows_that_fail(stow.load, sea, stow.course == some(:turned))
+}
+
+// Each whole stow's first stack has a weight of its own, so a result shows which stow it's of.
 fn marked_weight(voyage: Voyage, revision: Int) -> Int { 1_000 * voyage.id() + revision }
 
 fn plan_for(voyage: Voyage, revision: Int, load: Load) -> Plan {
@@ -51,11 +67,18 @@ fn plan_for(voyage: Voyage, revision: Int, load: Load) -> Plan {
 }
 
 pub type Version = Int where 1 <= it <= 4
-pub type Request = stow(Voyage, Int, Load) | forecast(Route, Version, Sea) | close(Voyage)
+
+pub type Request =
+  | stow(Voyage, Int, Load)
+  | passage(Voyage, Int, Course)
+  | forecast(Route, Version, Sea)
+  | close(Voyage)
 
 // ## The model
 
-data Stow { voyage: Voyage, revision: Int, load: Load }
+// `stowed_in` is the revision that its boxes were last sent in.
+data Stow { voyage: Voyage, revision: Int, load: Load, stowed_in: Int, course: Course? = none }
+
 data Forecast { route: Route, version: Int, sea: Sea }
 data Recheck { stow: Stow, forecast: Forecast }
 
@@ -84,7 +107,12 @@ fn Model.next_revision(self, voyage: Voyage) -> Int {
 // Returns the status, and for a forecast that's taken, how many rechecks it scheduled.
 pub fn Model.answer(edit self, request: Request) -> Text {
   match request {
-    :stow(voyage, revision, load) => @add_stow(Stow { voyage, revision, load })
+    :stow(voyage, revision, load) => @add_stow(Stow { voyage, revision, load, stowed_in: revision })
+    :passage(voyage, revision, course) => {
+      previous = @stows.first_where(stow => stow.voyage == voyage and stow.revision + 1 == revision)
+        else return "409"
+      @add_stow(Stow { ..previous, revision, course })
+    }
     :forecast(route, version, sea) => @add_forecast(Forecast { route, version, sea })
     :close(voyage) => {
       @closed.push(voyage)
@@ -140,7 +168,7 @@ fn Model.standing(self, voyage: Voyage) -> Text {
   if @closed.has(voyage) { return "closed" }
   stow = @latest_stow(voyage) else return "no_stow"
   forecast = @newest_forecast(voyage.route) else return "no_forecast"
-  if not flagged_rows(stow.load, forecast.sea).is_empty() { return "flagged" }
+  if not flagged_rows(stow, forecast.sea).is_empty() { return "flagged" }
   if @quiet_for[voyage.route] > 24h { "stale" } else { "passes" }
 }
 
@@ -163,6 +191,9 @@ pub fn Clients.send(self, request: Request) -> Text {
   match request {
     :stow(voyage, revision, load) => {
       "{put_stow(@planner, voyage.path(), revision, plan_for(voyage, revision, load)).status()}"
+    }
+    :passage(voyage, revision, course) => {
+      "{put_passage(@planner, voyage.path(), revision, course.passage()).status()}"
     }
     :forecast(route, version, sea) => {
       reply = post_forecast(@feed, version, sea.height_m, route.name)
@@ -193,17 +224,36 @@ pub fn Clients.expect_settles_as(self, model: Model) {
 
     rows =
       List.filled_by(seen.int_at("flags.stacks.size"), i => seen.int_at("flags.stacks.{i}.row"))
-    expect rows == flagged_rows(stow.load, forecast.sea)
+    expect rows == flagged_rows(stow, forecast.sea)
     expect seen.int_at("flags.recheck.flagged_count") == rows.size
     expect seen.text_at("flags.forecast.route") == forecast.route.name
     expect seen.int_at("flags.forecast.version") == forecast.version
     expect seen.json_at("flags.forecast.points.0")
       == scenes.point_json("dateline", forecast.sea.height_m)
 
+    expect seen.json_at("flags.passage")
+      == (stow.course.map(course => json.encode(course.passage())) else "null")
+
     whole = @planner.get("/rechecks/{seen.int_at("flags.recheck.id")}")
     expect whole.int_at("stacks.size") == Int(stow.load) + 1
-    expect whole.int_at("stacks.0.weight_kg") == marked_weight(voyage, stow.revision)
+    expect whole.int_at("stacks.0.weight_kg") == marked_weight(voyage, stow.stowed_in)
   }
+}
+
+// Advice doesn't wait for a recheck, so it's right at any time.
+fn Clients.expect_advice_as(self, model: Model, voyage: Voyage) {
+  advice = @planner.get("{voyage.path()}/advice")
+  standing = model.standing(voyage)
+  if standing is "closed" | "no_stow" | "no_forecast" {
+    expect scenes.answer_in(advice) == "409 {standing.replace("closed", "voyage_closed")}"
+    return
+  }
+
+  Recheck { stow, forecast } = model.shown(voyage) else panic("it has a stow and a forecast")
+  expect advice.int_at("revision") == stow.revision and advice.int_at("version") == forecast.version
+  expect advice.json_at("is_stale") == "{model.quiet_for[voyage.route] > 24h}"
+  expect advice.int_at("waypoints.0.flagged_count") == flagged_rows(stow, forecast.sea).size
+  expect (advice.json_at("waypoints.0.best") == "null") == (stow.load == :overweight)
 }
 
 // ## Comparing the two
@@ -217,6 +267,9 @@ table Gap | time: Duration {
 type Step =
   | stow_next(Voyage, Load)
   | stow_first(Voyage, Load)  // After the first time, that's a repeat or a conflict.
+  | passage_next(Voyage, Course)
+  | passage_second(Voyage, Course)  // The same goes for this one.
+  | advise(Voyage)
   | forecast(Route, Version, Sea)
   | close(Voyage)
   | settle
@@ -233,8 +286,14 @@ fn compare(steps: [Step]) {
       request: Request = match step {
         :stow_next(voyage, load) => :stow(voyage, model.next_revision(voyage), load)
         :stow_first(voyage, load) => :stow(voyage, 1, load)
+        :passage_next(voyage, course) => :passage(voyage, model.next_revision(voyage), course)
+        :passage_second(voyage, course) => :passage(voyage, 2, course)
         :forecast(route, version, sea) => :forecast(route, version, sea)
         :close(voyage) => :close(voyage)
+        :advise(voyage) => {
+          clients.expect_advice_as(model, voyage)
+          continue
+        }
         :settle => {
           clients.expect_settles_as(model)
           continue
@@ -293,6 +352,30 @@ test "stows and forecasts that share their numbers aren't mixed up" {
   ])
 }
 
+test "passages and advice aren't mixed up between voyages, revisions or routes" {
+  compare([
+    :stow_next(:aurora, :tall),
+    :stow_next(:borealis, :overweight),
+    :stow_next(:corona, :tall),
+    :forecast(:pacific, 2, :gale),
+    :forecast(:suez, 3, :calm),
+    :passage_next(:aurora, :turned),
+    :passage_next(:borealis, :passed),
+    :advise(:aurora),
+    :advise(:borealis),
+    :settle,
+    :pass_time(:long),
+    :forecast(:pacific, 1, :calm),
+    :forecast(:suez, 4, :gale),
+    :stow_next(:aurora, :tall),
+    :passage_second(:aurora, :turned),
+    :passage_next(:borealis, :turned),
+    :crash,
+    :advise(:aurora),
+    :advise(:corona),
+  ])
+}
+
 // Nor do they often put each kind of write between a pass and the end of its 24 hours.
 test "only a new highest version on its own route keeps a pass fresh" {
   between: Step = each(
@@ -302,6 +385,7 @@ test "only a new highest version on its own route keeps a pass fresh" {
     :forecast(:pacific, 1, :calm),
     :forecast(:suez, 3, :calm),
     :stow_next(:aurora, :light),
+    :passage_next(:aurora, :turned),
     :crash,
   )
 

@@ -73,3 +73,15 @@ test "two forecasts race for one version, and two plans for one revision" {
     :stow(:aurora, 2, :overweight),
   ])
 }
+
+test "a passage races a new version, and a whole stow for the same revision" {
+  race([
+    :passage(:aurora, 2, :turned),
+    :forecast(:pacific, 2, :gale),
+    :stow(:aurora, 2, :overweight),
+  ])
+}
+
+test "a passage races the stow that it follows, and a closing" {
+  race([:stow(:aurora, 2, :overweight), :passage(:aurora, 3, :turned), :close(:aurora)])
+}
