@@ -1,6 +1,6 @@
 // What a stow's passage makes of a forecast: which points count, and how the ship meets each.
 import ./motion { Motion }
-import ./plan { Plan, Ship, Speed, Turn }
+import ./plan { Order, Plan, Ship, Speed, Turn }
 import ./sea { Heading, Point, Points }
 
 // ## Which points count
@@ -33,8 +33,22 @@ fn has_passed(stow: Plan, point: Point) -> Bool {
 // The speed that the ship makes, and how far it has turned off its course.
 pub data Helm { speed_knots: Speed, turn_deg: Turn }
 
-// That's the point's order, or else the ship's own speed with no turn.
+pub spec fn orders_of(stow: Plan) -> [Order] {
+  if stow.passage is some(passage) and passage.orders is some(orders) { orders } else { [] }
+}
+
+pub spec fn Helm.obeys(self, order: Order) -> Bool {
+  identical(@speed_knots, order.speed_knots) and @turn_deg == order.turn_deg
+}
+
 pub fn helm_at(stow: Plan, point: Point) -> Helm {
+  // It's the point's order, or else the ship's own speed with no turn.
+  claim if any order in orders_of(stow) { order.waypoint == point.waypoint } {
+    any order in orders_of(stow) { order.waypoint == point.waypoint and result.obeys(order) }
+  } else {
+    identical(result.speed_knots, stow.ship.speed_knots) and result.turn_deg == 0
+  }
+
   if stow.passage is some(passage)
       and passage.orders is some(orders)
       and orders.first_where(order => order.waypoint == point.waypoint) is some(order) {
@@ -45,6 +59,8 @@ pub fn helm_at(stow: Plan, point: Point) -> Helm {
 }
 
 fn turned(heading_deg: Heading, turn_deg: Turn) -> Heading {
+  claim never panics
+
   degrees = heading_deg - F64(turn_deg)
   if degrees < 0.0 { degrees + 360.0 } else if degrees > 360.0 { degrees - 360.0 } else { degrees }
 }

@@ -1,4 +1,4 @@
-import ./plan { Bay, Limits, Order, Passage }
+import ./plan { Forward, Limits, Order, Passage }
 import ./samples {
   StackParts, fitted_stack, order, plan_of, readme_plan, readme_stack, safe_passage, three_points,
 }

@@ -239,6 +239,23 @@ pub fn check_stow(stow: Plan, points: Points) -> List<StackReport> {
   }))
 }
 
+// A recheck flags nothing if each stack would pass at each point that counts, taken alone.
+pub proof fn flags_need_an_overload(stow: Plan, points: Points) {
+  require every bay in stow.bays {
+    every stack in bay.stacks {
+      every point in points {
+        not passage.counts(stow, points, point)
+          or withstands(
+            stack,
+            forces.in_stack(bay.forward_m, stack, passage.motion_at(stow, point)),
+          )
+      }
+    }
+  }
+
+  claim every report in check_stow(stow, points) { report.passes }
+}
+
 // The forces in one stack at one point of the route.
 data Waypoint { name: Text, forces: Forces }
 
