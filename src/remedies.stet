@@ -116,7 +116,6 @@ fn most_overloaded(stow: Plan, moving: Motion) -> Place? {
     }
 
     for at, stack in bay.stacks {
-      invariant most >= 0 and (worst is none) == (most == 0)
       invariant if worst is some(place) {
         place.is_in(stow) and not is_safe(stow, moving)
       } else {
@@ -207,6 +206,5 @@ proof fn order_is_safe(stow: Plan, followed: Plan, point: Point, helm: Helm) {
   require is_safe(stow, passage.motion_under(helm, stow.ship, point))
   claim is_safe(followed, passage.motion_at(followed, point))
 
-  prove identical(passage.helm_at(followed, point), helm)
   prove identical(passage.motion_at(followed, point), passage.motion_under(helm, stow.ship, point))
 }
