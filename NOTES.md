@@ -47,7 +47,8 @@
   If there's none, its 409 is `voyage_closed`, `wrong_revision` or `no_stow`, the first that applies.
 - Advice tries the ship's own speed and each whole knot below it, down to 6, with turns of 0, 15 and 30
   degrees to either side. The best makes most way. Of equals it has the smaller turn, and then starboard.
-- Advice that can't be finished in 30 seconds gets 503, and never a part of the answer.
+- Advice that can't be finished in 30 seconds gets 503, and never a part of the answer. The seconds count from
+  when the caller has been signed in.
 - A stow never changes. An edit is a new stow, with the next revision.
 - A version that arrives late is still rechecked, though a higher one stays the one shown.
 - The feed numbers the versions, and none can be withdrawn. One that's numbered too high hides all

@@ -2,7 +2,8 @@
 
 An HTTP service on Postgres that stores voyages' stows. Whenever the shore feed posts a new version
 of a route's sea-state forecast, it rechecks the stow of each open voyage on that route, and flags the
-stacks that exceed their limits. Any number of replicas can share the database.
+stacks that exceed their limits. It also advises on the speed and the course that would clear them.
+Any number of replicas can share the database.
 
 **Only stacks on deck are covered.** Nothing in the hold is checked, not even its weight.
 
@@ -20,6 +21,8 @@ set `FORECAST_MAX_AGE_S` to a whole number of seconds, at least 1. Give every re
 
 If you're upgrading from a build that didn't check lift, replace every replica, and don't go back. That
 build still shows an old forecast's pass, and can neither save a result nor read a flag for lift.
+The same goes for a build from before passages. It can't save a result for a stow that has one, which
+may stay `rechecking` until the last such replica has stopped.
 
 Log in, issue the feed a key, stow a voyage, post a forecast, and see what it flags:
 
@@ -65,6 +68,42 @@ ahead. src/plan.stet and src/sea.stet have each number's range.
 Lift is the pull on the twistlock at the corner that a stack tips away from. Its limit is 250 kN,
 unless the stack's `limits` give a `lift_kn`, from 1 to 10,000.
 
+## Slowing down or turning
+At sea the boxes can't be moved. So ask for advice, and save its bests as the orders in a passage:
+
+```sh
+advice=$(curl -s $url/voyages/$id/advice -H "$planner")
+echo "$advice" | jq -c '.waypoints[]'
+
+passage=$(echo "$advice" | jq '{orders: [.waypoints[] | {waypoint} + .best]}')
+curl -s -X PUT $url/voyages/$id/passages/2 -H "$planner" --json "$passage"
+
+sleep 2
+curl -s $url/voyages/$id/flags -H "$planner" | jq -c '.standing, .flags.passage'
+```
+
+A turn of 30 degrees to starboard clears the flag:
+
+    {"waypoint":"aleutians","flagged_count":1,"best":{"speed_knots":18,"turn_deg":30}}
+    "passes"
+    {"orders":[{"waypoint":"aleutians","speed_knots":18,"turn_deg":30}]}
+
+**Such a pass holds only if the ship keeps to its orders.** The service can't tell whether it does, or
+whether it has really passed a waypoint. A pass that rests on a passage has the same standing as any
+other, so look at the `passage` in the voyage's flags.
+
+A passage has `passed`, the names of the waypoints that are astern, and `orders`. Either may be left
+out, each has at most 200 entries, and no waypoint may be named twice. An order's speed is from 0 to 50
+knots, and its turn is a whole number of degrees from -45 to 45, positive to starboard. A recheck leaves
+out the passed points, unless that would leave none. A new passage replaces the last one whole, so send
+`passed` again with new orders. A whole stow may also have one, as its `passage`.
+
+Advice has an entry for each point that counts. `flagged_count` is how many stacks would be flagged at
+that point alone, under the present passage. `best` makes most way of the speeds and turns at which every
+stack passes there, whatever the present order is, and is null if there's none. NOTES.md lists those that
+are tried. Beside `waypoints` are the stow's `revision`, the forecast's `version`, and `is_stale`, which
+says whether that version is over the allowed age.
+
 ## Routes
 | Who | Route | |
 |-|-|-|
@@ -72,10 +111,12 @@ unless the stack's `limits` give a `lift_kn`, from 1 to 10,000.
 | Feed | `POST /forecasts` | 201 for a new version, 200 for a repeat, and 409 if its points differ |
 | Planner | `POST /voyages`, `POST /voyages/:id/close` | A closed voyage gets no more rechecks |
 | | `PUT /voyages/:id/stows/:revision` | 201 for the next revision, 204 for a repeat, and otherwise 409. `GET` reads it back |
+| | `PUT /voyages/:id/passages/:revision` | The same, for the previous revision's stow with this passage. 409 if there's no such stow |
+| | `GET /voyages/:id/advice` | For its latest stow and its route's highest version. 409 `voyage_closed`, `no_stow` or `no_forecast`, and 503 after 30 seconds |
 | | `GET /voyages` | Each voyage's standing, newest first. It takes `is_open=true` |
-| | `GET /voyages/:id/flags` | Its standing, and its latest result's flagged stacks and forecast |
+| | `GET /voyages/:id/flags` | Its standing, and its latest result's flagged stacks, forecast and passage |
 | | `GET /voyages/:id/rechecks` | All of its rechecks |
-| | `GET /rechecks/:id` | One recheck's forecast and every stack, flagged or not |
+| | `GET /rechecks/:id` | One recheck's forecast, passage and every stack, flagged or not |
 | | `POST /password`, `POST /logout` | The first takes `old_password` and `new_password` |
 | Admin | `POST /planners`, `GET /planners`, `DELETE /planners/:id` | The first takes `name` and `password`. The last removes a planner or another admin, and gives 403 for oneself |
 | | `POST /feed-keys`, `GET /feed-keys`, `DELETE /feed-keys/:id` | A key is shown once |
@@ -93,17 +134,29 @@ The lists of voyages and rechecks come in pages, which take `limit`, and the las
 
 If a write to voyages, planners or feed keys gets no reply, send it again under the same
 `idempotency-key` header. It's done once, and the repeat gets the first reply, or 409 `already_done`
-if the request had a password. A stow or a forecast needs no such header.
+if the request had a password. A stow, a passage or a forecast needs no such header.
 
 ## What's proved, and what isn't
 **Proved,** of the reports that a recheck computes, for any stow and forecast:
 - Every stack has a report, whose weight is the sum of its boxes' weights.
 - A stack passes if and only if its weight and its reported forces are all within their limits. No
-  reported force is lower than the model's, in any tier or at any point of the forecast.
+  reported force is lower than the model's, in any tier or at any point that counts.
+- Every point of the forecast counts, unless the stow's passage lists it as passed. If it lists them all,
+  they all count. The speed and the turn that are taken for a point are its order's, or else the ship's
+  own speed and no turn.
 - Lift is one of those forces in every report, and its limit is the stack's own, or else 250 kN.
 - A flagged stack names every force that's over its limit, once, with that limit, and names no other.
-- A flag for a force is in kN. It names a waypoint and a tier where the model gives just that force,
-  rounded up, and for a lashing, that lashing's own tier. A flag for a weight is in kg, with no place.
+- A flag for a force is in kN. It names a waypoint that counts and a tier where the model gives just that
+  force, rounded up, and for a lashing, that lashing's own tier. A flag for a weight is in kg, with no place.
+
+**Proved,** of the advice that's computed, for any stow and forecast:
+- It has an entry for each point that counts, in the forecast's order. Its `flagged_count` is 0 just when
+  every stack is within its limits there, under the present passage.
+- At a `best`, every stack is within its limits, and at each speed and turn that's ranked above it, some
+  stack isn't. It's null just when that's so of all that are tried. Which ones are tried, and how they're
+  ranked, is only tested.
+- If every entry has a `best`, then a recheck flags no stack of that stow under that forecast, given those
+  as its orders and the same points to count.
 
 **Proved,** of whichever rows the database returns:
 - A recheck's job either fails, or hands on all of those reports for the stow and the forecast that it
@@ -131,6 +184,7 @@ rows, that a recheck ever ends, or that the model's formulas are right.
   stacks with the stow's, so a result with none, written by hand, would show as a pass.
 - Each stack in a new result has a figure for lift. So a replica of a build from before that check
   can't save one.
+- A result for a stow with a passage is marked as coming from a build that knows of passages.
 - The last admin is never deleted.
 
 **Only tested:**
@@ -139,10 +193,16 @@ rows, that a recheck ever ends, or that the model's formulas are right.
 - That a recheck reads its own stow and forecast and saves what it computed, and that the result shown
   is the highest version's for the latest stow, with its own forecast. The server is compared with a
   plain model of it for those, which also shows that valid requests are accepted.
+- That a passage which is sent alone is saved with the previous revision's stow, and that a result is shown
+  with its own stow's passage. That an order's speed and turn alter the ship's motion as they should.
+- That advice is for the latest stow and the highest version, and its `is_stale`. Its counts and its bests
+  are compared with a plain version that runs a recheck at every speed and turn.
+- That advice on 600 stacks at 40 points takes under 5 seconds, that other requests are answered meanwhile,
+  and that it gets 503 when its time runs out.
 - That a forecast's age runs from when the route's highest version was received, and that the allowed
   age is `FORECAST_MAX_AGE_S`, or else 24 hours.
 - That a stow and a result from before lift was checked still read back, with no figure for lift.
-- That stows, closings and forecasts which overlap end as if they had come one at a time.
+- That stows, passages, closings and forecasts which overlap end as if they had come one at a time.
 - That of two admins who remove each other at once just one succeeds, also on two real replicas, and
   that a removed admin stays out.
 - That a write which is sent twice is done once, and that both replies say so.
