@@ -91,7 +91,7 @@ def main():
     # No stow takes 30 seconds on an idle machine, so the program is paused in the middle of one.
     with ThreadPoolExecutor(1) as pool:
         asked = pool.submit(get, f"{largest}/advice")
-        time.sleep(took / 3)
+        time.sleep(min(took / 3, 1))
         replicas[0].send_signal(signal.SIGSTOP)
         time.sleep(30)
         replicas[0].send_signal(signal.SIGCONT)
