@@ -1,26 +1,27 @@
 # Notes
 
 ## Open questions about the spec
-- **How should advice be followed once every point is passed?** They all count then, so the advice has
-  a `best` for each. But a passage that both passes and orders a waypoint gets 400, so those orders
-  can't be saved "with the same points passed", as rule 10 has it. For now the planner has to take those
-  waypoints off `passed`, and the orders then flag no stack.
+None.
 
 ## Rules that must always hold
 1. Each stow is rechecked exactly once per forecast version, even after retries or a replica's crash.
-2. A result for an older version never replaces one for a newer version.
+   Each route has its own versions, so two routes' version 1 are two versions.
+2. A result for an older version never replaces one for a newer version of the same route.
 3. A stack's reported weight equals the sum of its boxes' weights.
 4. No stack passes whose weight, or any force on it, exceeds its limit. That includes the lift at a
    corner, in every new recheck.
 5. Every flagged stack names the force and the limit that it broke, and is shown with the forecast
    that produced it.
-6. A stow that hasn't been checked against its newest forecast never looks as if it had passed.
+6. A stow that hasn't been checked against the newest forecast of the route that its voyage is now on
+   never looks as if it had passed.
 7. Only the shore feed posts forecasts, and only planners see or change stows.
 8. There's always an admin left, even when two remove each other at once.
 9. No voyage is `passes` on a forecast that's older than the allowed age.
 10. If every waypoint of the advice has a `best`, then saving those as the orders, with the same points
-    passed, flags no stack under that version.
+    counting, flags no stack under that version.
 11. No point of a forecast is left out of a recheck unless that stow's passage lists it as passed.
+12. Changing a voyage's route alters no stow, and no other voyage.
+13. A closed voyage's route never changes.
 
 ## Other rules
 - All planners share all voyages. An admin is a planner too. Admins come only from `ADMIN_NAME` and
@@ -53,23 +54,32 @@
 - A version that arrives late is still rechecked, though a higher one stays the one shown.
 - The feed numbers the versions, and none can be withdrawn. One that's numbered too high hides all
   lower ones, so a pass under it ends in `stale`, unless the feed carries on from that number. After
-  the highest, 2^53 - 1, it can't, and the voyages have to be made again on a new route.
+  the highest, 2^53 - 1, it can't, and the voyages have to be changed to a new route.
 - The feed's receipt counts the rechecks that it caused, and so the open, stowed voyages on the route.
   Rule 7 covers what's in a stow, and its results, but not that count.
 - Two open voyages can't have one name. Names are compared exactly, so "Aurora", "aurora" and "Aurora "
-  can all be open at once. A voyage's route can't be changed, and closing it is final.
+  can all be open at once. Closing a voyage is final.
 - A route is named in lower-case letters, digits and hyphens, and needn't be registered. So a
-  voyage whose route is misspelled stays at `no_forecast`, and a forecast whose route is misspelled
-  gets `rechecks_scheduled: 0`.
+  voyage whose route is misspelled stays at `no_forecast` until that's changed, and a forecast whose
+  route is misspelled gets `rechecks_scheduled: 0`.
+- A change of route has the latest stow checked at once under that route's newest forecast, and not under
+  those already superseded. Another route's results are never shown as the voyage's flags, so those are
+  null until it has a result on this one.
+- A voyage that goes back to a route gets back its latest stow's results there, and none is run again.
+- A bad route name gets 400 even if the voyage is unknown or closed.
+- A voyage's rechecks are listed by revision and then by version, highest first, whatever their routes.
+  Of two that tie, the one that was scheduled later comes first.
 - A new stow is checked at once under its route's newest forecast, and not under those already
   superseded. An earlier stow's results are never shown as the voyage's flags.
-- Only a new highest version starts a forecast's age again. A repeat, a late lower version or a new
-  stow doesn't. The age is by the database's clock, and one that equals the allowed age still passes.
+- Only a new highest version starts a forecast's age again. A repeat, a late lower version, a new
+  stow or a change of route doesn't. The age is by the database's clock, and one that equals the allowed
+  age still passes.
 - An empty `FORECAST_MAX_AGE_S` stops the service from starting. A whole number may be written as
   `60.0` or `6e1`.
-- While a newer forecast is being checked, the last result stays in view, under `rechecking`.
-- A recheck that's been scheduled runs even if its stow is replaced or its voyage is closed. One that
-  fails is tried again without end, and one whose replica dies is taken over in about 20 seconds.
+- While a newer forecast is being checked, the last result on that route stays in view, under `rechecking`.
+- A recheck that's been scheduled runs even if its stow is replaced, or its voyage is closed or changes
+  route. One that fails is tried again without end, and one whose replica dies is taken over in about
+  20 seconds.
 - Forces are rounded up to a whole kN, and a force or a weight that equals its limit passes. A flag
   gives each force once, where it's worst. One racking limit serves a box's ends and its sides.
 - The lift at the foot of a tier, at each end, is the tipping force that the corner post takes, less a
