@@ -104,6 +104,10 @@ stack passes there, whatever the present order is, and is null if there's none. 
 are tried. Beside `waypoints` are the stow's `revision`, the forecast's `version`, and `is_stale`, which
 says whether that version is over the allowed age.
 
+If every point is passed, they all count and get advice. But a waypoint that's both passed and ordered
+gets 400, so take those waypoints off `passed` to give them orders. Take them all off to follow all of
+the advice, since any that are left on then stop counting.
+
 ## Routes
 | Who | Route | |
 |-|-|-|

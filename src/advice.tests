@@ -1,3 +1,4 @@
+import json
 import server/scenarios { TestClient, set_peer, start, wait }
 import ./orders { stormy_voyage, verdict }
 import ./plan { Passage }
@@ -38,6 +39,26 @@ test "advice saves nothing, and following it clears the flag" {
     )
 
     expect put_passage(ann, voyage, 2, Passage { orders: advised }).status() == 201
+    expect verdict(ann, voyage) == ["passes"]
+    expect ann.get("{voyage}/advice").json_at("waypoints") == usual_waypoints(0)
+  })
+}
+
+test "once every point is passed, advice is followed by taking its waypoints off `passed`" {
+  with_server(() => {
+    ann = new_planner("ann")
+    voyage = stormy_voyage(ann, new_feed())
+    astern = Passage { passed: ["kuril", "aleutians", "gulf"] }
+    expect put_passage(ann, voyage, 2, astern).status() == 201
+    expect ann.get("{voyage}/advice").json_at("waypoints") == usual_waypoints(1)
+
+    advised = Passage {
+      orders: [order("kuril", 16.0, 0), order("aleutians", 18.0, 30), order("gulf", 18.0, 0)],
+    }
+
+    both = json.encode(advised).replace(`"orders"`, `"passed":["kuril"],"orders"`)
+    expect ann.put("{voyage}/passages/3", both).status() == 400
+    expect put_passage(ann, voyage, 3, advised).status() == 201
     expect verdict(ann, voyage) == ["passes"]
     expect ann.get("{voyage}/advice").json_at("waypoints") == usual_waypoints(0)
   })
