@@ -192,5 +192,55 @@ pub Migrations is db.Schema {
           where voyage_id = new.voyage_id and revision = new.revision and plan -> 'passage' is not null)
         """,
     ),
+
+    // A voyage can now change its route. Each route numbers its own versions, so a stow may have
+    // several rechecks under one number, and the rules on versions have to name the route too.
+    db.step(
+      "index_recheck_by_route_too",
+      """
+        create unique index concurrently if not exists once_per_route_version
+        on recheck (voyage_id, revision, version, route)
+        """,
+    ),
+    db.step(
+      "once_per_version_of_each_route",
+      """
+        alter table recheck
+          drop constraint once_per_version,
+          add constraint once_per_version unique using index once_per_route_version
+        """,
+    ),
+    db_rules.on_insert(
+      "forecast_is_rechecked_on_its_route",
+      "forecast",
+      """
+        not exists (
+          select 1 from voyage
+          where route = new.route and is_open and revision is not null and not exists (
+            select 1 from recheck
+            where voyage_id = voyage.id and revision = voyage.revision
+              and route = new.route and version = new.version))
+        """,
+    ),
+    db_rules.drop("forecast_is_rechecked"),
+    db_rules.on_update(
+      "new_route_is_rechecked",
+      "voyage",
+      """
+        new.route = old.route or new.revision is null or (
+          select max(version) from recheck
+          where voyage_id = new.id and revision = new.revision and route = new.route
+        ) is not distinct from (select max(version) from forecast where route = new.route)
+        """,
+    ),
+    db_rules.on_update(
+      "closed_voyage_keeps_its_route",
+      "voyage",
+      "old.is_open or new.route = old.route",
+    ),
+
+    // An older build could pass a voyage on a result from the route that it left, so it mustn't
+    // start.
+    db_rules.drop("voyage_keeps_its_route").block_rollback(),
   ]
 }

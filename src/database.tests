@@ -98,10 +98,13 @@ test "the database refuses to take a voyage back to an earlier stow, or leave it
   })
 }
 
-test "the database refuses to change a voyage's route, or to reopen or restow a closed one" {
+test "the database refuses to reroute, reopen or restow a closed voyage" {
   with_rows(() => {
-    expect_refused("voyage_keeps_its_route", ["update voyage set route = 'suez' where id = 2"])
+    expect refusal(["update voyage set route = 'indian' where id = 2"]) is none
     expect refusal(["update voyage set is_open = false where id = 2"]) is none
+    expect_refused("closed_voyage_keeps_its_route", [
+      "update voyage set route = 'baltic' where id = 2",
+    ])
     expect_refused("closing_is_final", ["update voyage set is_open = true where id = 2"])
     expect_refused("closing_is_final", [
       "insert into stow (voyage_id, revision, plan) values (2, 2, 'null')",
@@ -114,10 +117,45 @@ test "the database refuses a forecast that leaves an open voyage's latest stow u
   with_rows(() => {
     forecast: Statement =
       "insert into forecast (route, version, points) values ('pacific', 3, '[]')"
-    expect_refused("forecast_is_rechecked", [forecast])
+    expect_refused("forecast_is_rechecked_on_its_route", [forecast])
     expect refusal([
       forecast,
       "insert into recheck (voyage_id, revision, route, version) values (1, 2, 'pacific', 3)",
+    ]) is none
+  })
+}
+
+test "the database refuses a change of route that isn't checked under that route's newest" {
+  with_rows(() => {
+    rule = "new_route_is_rechecked"
+    expect_refused(rule, [
+      "update voyage set route = 'pacific' where id = 2",
+      "insert into recheck (voyage_id, revision, route, version) values (2, 1, 'pacific', 1)",
+    ])
+
+    // Voyage 1's rechecks under the pacific route's versions 1 and 2 don't count for these.
+    expect refusal(["insert into forecast (route, version, points) values ('suez', 2, '[]')"])
+      is none
+    to_suez: Statement = "update voyage set route = 'suez' where id = 1"
+    expect_refused(rule, [to_suez])
+    expect refusal([
+      to_suez,
+      "insert into recheck (voyage_id, revision, route, version) values (1, 2, 'suez', 2)",
+    ]) is none
+
+    // It has been checked under this one's newest already.
+    expect refusal(["update voyage set route = 'pacific' where id = 1"]) is none
+  })
+}
+
+test "the database doesn't take a recheck on the route that a voyage left for one on its own" {
+  with_rows(() => {
+    expect refusal(["update voyage set route = 'indian' where id = 1"]) is none
+    forecast: Statement = "insert into forecast (route, version, points) values ('indian', 2, '[]')"
+    expect_refused("forecast_is_rechecked_on_its_route", [forecast])
+    expect refusal([
+      forecast,
+      "insert into recheck (voyage_id, revision, route, version) values (1, 2, 'indian', 2)",
     ]) is none
   })
 }
