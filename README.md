@@ -114,6 +114,7 @@ the advice, since any that are left on then stop counting.
 | Anyone | `POST /login`, `GET /healthz` | |
 | Feed | `POST /forecasts` | 201 for a new version, 200 for a repeat, and 409 if its points differ |
 | Planner | `POST /voyages`, `POST /voyages/:id/close` | A closed voyage gets no more rechecks |
+| | `PUT /voyages/:id/route` | Takes `route`, and gets 204, or 409 `voyage_closed`. The voyage then goes by that route's forecasts |
 | | `PUT /voyages/:id/stows/:revision` | 201 for the next revision, 204 for a repeat, and otherwise 409. `GET` reads it back |
 | | `PUT /voyages/:id/passages/:revision` | The same, for the previous revision's stow with this passage. 409 if there's no such stow |
 | | `GET /voyages/:id/advice` | For its latest stow and its route's highest version. 409 `voyage_closed`, `no_stow` or `no_forecast`, and 503 after 30 seconds |

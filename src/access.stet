@@ -39,11 +39,7 @@ pub fn sign_in(request: http.SignInRequest) -> auth.SignIn<Text> {
 // The planners work for one line and share all of its voyages, so no row has an owner.
 
 pub type Voyages {}
-
-Voyages is tables.Shared {
-  name = "voyage"
-  fixed = ["route"]
-}
+Voyages is tables.Shared { name = "voyage" }
 
 pub Voyages is row_ids.Table {
   Key = Int

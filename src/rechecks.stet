@@ -15,7 +15,7 @@ import ./report { StackReport }
 import ./sea { Points }
 
 // ## Scheduling
-// A stow and a forecast that arrive together each look for the other. Transactions are
+// A stow and a forecast that come to a route together each look for the other. Transactions are
 // serializable, so one of the two finds it.
 
 // Schedules the latest stow of each open voyage on the route, and returns how many there are.
@@ -27,12 +27,14 @@ pub fn schedule_for_forecast(edit tx: Tx, route: Str, version: Int) -> Int {
     """)
 }
 
-// Schedules a new stow under the route's newest forecast, if it has one.
+// Schedules a stow under the route's newest forecast, if it has one. If the voyage has come back to
+// the route, that recheck may be there already.
 pub fn schedule_for_stow(edit tx: Tx, route: Str, voyage_id: Int, revision: Int) {
   tx.execute("""
     insert into {access.rechecks_to_run()} (voyage_id, revision, route, version)
     select {voyage_id}, {revision}, route, version from {access.forecasts()}
     where route = {route} order by version desc limit 1
+    on conflict (voyage_id, revision, version, route) do nothing
     """)
 }
 

@@ -57,7 +57,8 @@ data Progress is Row {
   flagged_count: Int?,
 }
 
-// An earlier stow's results are left out, since they say nothing about the boxes now on board.
+// An earlier stow's results are left out, since they say nothing about the boxes now on board. So
+// are those on a route that the voyage has left, whose versions are numbered apart from this one's.
 fn progress() -> sql.Rows<Progress> {
   """
     select voyage.*, latest.id as recheck_id, latest.version as checked_version,
@@ -69,7 +70,7 @@ fn progress() -> sql.Rows<Progress> {
     left join lateral (
       select id, version, flagged_count from {access.rechecks()}
       where recheck.voyage_id = voyage.id and recheck.revision = voyage.revision
-        and checked_at is not null
+        and recheck.route = voyage.route and checked_at is not null
       order by version desc limit 1) latest on true
     """
 }
@@ -208,7 +209,7 @@ fn list_rechecks(_: Planner, edit tx: Tx, id: Int, paging: Paging) -> Page<Reche
   _ = voyages.get(edit tx, id)
   tx.page<Recheck>(
     access.rechecks().where("voyage_id = {id}"),
-    "revision desc, version desc",
+    "revision desc, version desc, id desc",
     paging.page(),
   )
 }

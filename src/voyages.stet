@@ -8,9 +8,11 @@ import server/row_ids { Id }
 import server/verbs { Verbs }
 import ./access { Planner, Voyages }
 import ./names { Label, RouteName }
+import ./rechecks
 
 pub fn add_routes(edit router: http.Router<Text>) {
   router.change("POST /voyages", add_voyage)
+  router.change("PUT /voyages/:id/route", change_route)
   router.change("POST /voyages/:id/close", close_voyage)
 }
 
@@ -46,6 +48,21 @@ fn add_voyage(planner: Planner, edit tx: Tx, new: NewVoyage) -> Created<Voyage> 
     """)
 
   Created(added else fail error.conflict("An open voyage has that name.", code: "name_taken"))
+}
+
+data NewRoute is Json { route: RouteName }
+
+// Its results on the route that it leaves stay, and rechecks that are due there still run.
+fn change_route(planner: Planner, edit tx: Tx, id: Int, new: NewRoute) {
+  voyage = get(edit tx, id)
+  voyage.check_is_open()
+  if voyage.route == new.route { return }
+  tx.must_change(
+    "update {access.voyages_for_planner(planner)} set route = {new.route} where id = {id}"
+  )
+  if voyage.revision is some(revision) {
+    rechecks.schedule_for_stow(edit tx, new.route, id, revision)
+  }
 }
 
 // Later forecasts pass it by. Its stows and results stay, and rechecks that are due still run.

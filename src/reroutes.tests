@@ -1,0 +1,185 @@
+// What a planner sees of a voyage whose route is changed.
+import json
+import server/scenarios { TestClient, anonymous }
+import ./orders { verdict }
+import ./plan { Passage }
+import ./samples { order, readme_plan }
+import ./scenes {
+  answer_in, new_feed, new_planner, new_voyage, put_passage, put_route, put_stow, stored_rechecks,
+  wait_for_rechecks, with_server,
+}
+
+with scenarios
+
+const storm = 9.0
+const calm = 1.0
+const flagged: List<Text> = ["flagged", "corner_post 1018 aleutians", "lift 329 aleutians"]
+
+// Returns how many rechecks it scheduled.
+fn forecast(feed: TestClient, route: Str, version: Int, height_m: F64) -> Int {
+  body = scenes.forecast_json(version, height_m, route).replace("dateline", "aleutians")
+  feed.post("/forecasts", body).int_at("rechecks_scheduled")
+}
+
+// Stows README.md's stack, and returns the voyage's path.
+fn stowed_voyage(planner: TestClient, name: Str, route: Str) -> Text {
+  voyage = new_voyage(planner, name, route)
+  expect put_stow(planner, voyage, 1, readme_plan()).status() == 201
+  voyage
+}
+
+fn settled_standing(planner: TestClient, voyage: Str) -> Text {
+  wait_for_rechecks()
+  planner.get("{voyage}/flags").text_at("standing")
+}
+
+test "a voyage whose route is corrected goes by the forecast that's already there" {
+  with_server(() => {
+    (ann, feed) = (new_planner("ann"), new_feed())
+    _ = forecast(feed, "north-pacific", 1, storm)
+    voyage = stowed_voyage(ann, "Aurora", "north-pacfic")
+    expect settled_standing(ann, voyage) == "no_forecast"
+
+    expect put_route(ann, voyage, "north-pacific").status() == 204
+    expect verdict(ann, voyage) == flagged
+    expect ann.get("{voyage}/advice").json_at("waypoints")
+      == `[{"waypoint":"aleutians","flagged_count":1,"best":{"speed_knots":18,"turn_deg":30}}]`
+
+    seen = ann.get("{voyage}/flags")
+    expect seen.json_at("voyage")
+      == `{"id":1,"name":"Aurora","route":"north-pacific","is_open":true,"revision":1}`
+    expect ann.get("/voyages").json_at("items.0.voyage") == seen.json_at("voyage")
+    expect ann.get("{voyage}/stows/1").body == json.encode(readme_plan())
+
+    // The same change again does nothing.
+    expect put_route(ann, voyage, "north-pacific").status() == 204
+    expect ann.get("{voyage}/flags").body == seen.body and stored_rechecks() == ["1/1@1"]
+    expect put_stow(ann, voyage, 2, readme_plan()).status() == 201
+  })
+}
+
+test "a voyage that's sent another way keeps its history, and leaves the other voyage behind" {
+  with_server(() => {
+    (ann, feed) = (new_planner("ann"), new_feed())
+    aurora = stowed_voyage(ann, "Aurora", "north-pacific")
+    borealis = stowed_voyage(ann, "Borealis", "north-pacific")
+    _ = (forecast(feed, "north-pacific", 1, storm), forecast(feed, "south-pacific", 5, calm))
+    expect verdict(ann, aurora) == flagged and verdict(ann, borealis) == flagged
+    earlier_path = "/rechecks/{ann.get("{aurora}/flags").int_at("flags.recheck.id")}"
+    (earlier, other) = (ann.get(earlier_path), ann.get("{borealis}/flags"))
+
+    expect put_route(ann, aurora, "south-pacific").status() == 204
+    expect verdict(ann, aurora) == ["passes"]
+    seen = ann.get("{aurora}/flags")
+    expect seen.int_at("newest_version") == 5
+    whole = ann.get("/rechecks/{seen.int_at("flags.recheck.id")}")
+    expect whole.int_at("stacks.0.corner_post_kn") == 397
+    expect ann.get("{aurora}/rechecks").int_at("items.size") == 2
+    expect ann.get(earlier_path).body == earlier.body
+    expect earlier.text_at("forecast.route") == "north-pacific"
+    expect ann.get("{borealis}/flags").body == other.body
+    expect other.text_at("voyage.route") == "north-pacific"
+
+    expect forecast(feed, "north-pacific", 2, storm) == 1
+    expect verdict(ann, aurora) == ["passes"]
+    expect forecast(feed, "south-pacific", 6, storm) == 1
+    expect verdict(ann, aurora) == flagged
+  })
+}
+
+test "a voyage takes its passage to the new route" {
+  with_server(() => {
+    (ann, feed) = (new_planner("ann"), new_feed())
+    _ = forecast(feed, "north-pacific", 1, storm)
+    voyage = stowed_voyage(ann, "Aurora", "north-pacfic")
+    passage = Passage { orders: [order("aleutians", 18.0, 30)] }
+    expect put_passage(ann, voyage, 2, passage).status() == 201
+
+    expect put_route(ann, voyage, "north-pacific").status() == 204
+    expect verdict(ann, voyage) == ["passes"]
+    seen = ann.get("{voyage}/flags")
+    expect seen.int_at("voyage.revision") == 2
+    expect seen.json_at("flags.passage") == json.encode(passage)
+  })
+}
+
+test "a route can be changed before there's a stow, or to one that has no forecast yet" {
+  with_server(() => {
+    (ann, feed) = (new_planner("ann"), new_feed())
+    _ = forecast(feed, "north-pacific", 1, storm)
+    aurora = new_voyage(ann, "Aurora", "north-pacfic")
+    expect put_route(ann, aurora, "north-pacific").status() == 204
+    expect settled_standing(ann, aurora) == "no_stow" and stored_rechecks().is_empty()
+    _ = put_stow(ann, aurora, 1, readme_plan())
+    expect verdict(ann, aurora) == flagged
+
+    borealis = stowed_voyage(ann, "Borealis", "north-pacfic")
+    expect put_route(ann, borealis, "indian").status() == 204
+    expect settled_standing(ann, borealis) == "no_forecast"
+    expect forecast(feed, "indian", 1, calm) == 1
+    expect verdict(ann, borealis) == ["passes"]
+  })
+}
+
+test "a change of route needs a planner, a good name and an open voyage" {
+  with_server(() => {
+    (ann, feed) = (new_planner("ann"), new_feed())
+    voyage = stowed_voyage(ann, "Aurora", "north-pacific")
+    before = ann.get("{voyage}/flags")
+    for bad in [`{"route": "North Pacific"}`, `{"route": ""}`, `{}`] {
+      expect ann.put("{voyage}/route", bad).status() == 400
+    }
+
+    expect put_route(ann, "/voyages/999999", "indian").status() == 404
+    for outsider in [feed, anonymous()] {
+      expect put_route(outsider, voyage, "indian").status() == 401
+    }
+
+    expect ann.get("{voyage}/flags").body == before.body
+
+    _ = ann.post("{voyage}/close", "")
+    for route in ["north-pacific", "indian"] {
+      expect answer_in(put_route(ann, voyage, route)) == "409 voyage_closed"
+    }
+
+    expect put_route(ann, voyage, "Indian").status() == 400
+    expect ann.get("{voyage}/flags").text_at("voyage.route") == "north-pacific"
+  })
+}
+
+test "a pass on the route that it left isn't shown, whichever route's version is higher" {
+  version = each(1, 2, 3)
+  with_server(() => {
+    (ann, feed) = (new_planner("ann"), new_feed())
+    voyage = stowed_voyage(ann, "Aurora", "south-pacific")
+    _ = (forecast(feed, "south-pacific", 2, calm), forecast(feed, "north-pacific", version, storm))
+    expect verdict(ann, voyage) == ["passes"]
+
+    for (route, standing) in [("indian", "no_forecast"), ("north-pacific", "rechecking")] {
+      _ = put_route(ann, voyage, route)
+      seen = ann.get("{voyage}/flags")
+      expect seen.text_at("standing") == standing and seen.json_at("flags") == "null"
+    }
+
+    expect verdict(ann, voyage) == flagged
+  })
+}
+
+test "the list of rechecks pages through those that share a revision and a version" {
+  with_server(() => {
+    (ann, feed) = (new_planner("ann"), new_feed())
+    voyage = stowed_voyage(ann, "Aurora", "suez")
+    for route in ["suez", "baltic", "indian"] {
+      _ = forecast(feed, route, 1, calm)
+      _ = put_route(ann, voyage, route)
+    }
+
+    var page = ann.get("{voyage}/rechecks?limit=1")
+    for route in ["indian", "baltic"] {
+      expect page.text_at("items.0.route") == route
+      page = ann.get("{voyage}/rechecks?limit=1&after={page.text_at("next")}")
+    }
+
+    expect page.text_at("items.0.route") == "suez"
+  })
+}
