@@ -2,10 +2,11 @@
 // none of the service's code, and knows which stacks fail without working out a force.
 import json
 import server/scenarios { TestClient, kill, move_clock, start }
+import server/test_db
 import ./plan { Passage, Plan }
 import ./samples { lashing, order, plan_of, stack }
 import ./scenes {
-  new_feed, new_planner, new_voyage, post_forecast, put_passage, put_stow, stored_rechecks,
+  new_feed, new_planner, new_voyage, post_forecast, put_passage, put_route, put_stow,
   wait_for_rechecks, with_server,
 }
 
@@ -13,7 +14,7 @@ with scenarios
 
 pub type Route = pacific | suez
 
-pub table Voyage | route: Route {
+pub table Voyage | first_route: Route {
   aurora         | :pacific
   borealis       | :pacific
   corona         | :suez
@@ -72,6 +73,7 @@ pub type Request =
   | stow(Voyage, Int, Load)
   | passage(Voyage, Int, Course)
   | forecast(Route, Version, Sea)
+  | reroute(Voyage, Route)
   | close(Voyage)
 
 // ## The model
@@ -86,11 +88,16 @@ pub type Model {
   stows: List<Stow> = [],
   forecasts: List<Forecast> = [],
   closed: List<Voyage> = [],
+  changed_routes: Map<Voyage, Route> = Map(),
   rechecks: List<Recheck> = [],
   quiet_for: Map<Route, Duration> = Map(),  // since each route last got a new highest version
 }
 
 pub fn Model.new() -> Model { Model {} }
+
+fn Model.route(self, voyage: Voyage) -> Route {
+  @changed_routes.get(voyage) else voyage.first_route
+}
 
 fn Model.latest_stow(self, voyage: Voyage) -> Stow? {
   copy @stows.last_where(stow => stow.voyage == voyage)
@@ -114,6 +121,7 @@ pub fn Model.answer(edit self, request: Request) -> Text {
       @add_stow(Stow { ..previous, revision, course })
     }
     :forecast(route, version, sea) => @add_forecast(Forecast { route, version, sea })
+    :reroute(voyage, route) => @change_route(voyage, route)
     :close(voyage) => {
       @closed.push(voyage)
       "204"
@@ -125,7 +133,7 @@ fn Model.add_stow(edit self, stow: Stow) -> Text {
   if @stows.has(stow) { return "204" }
   if @closed.has(stow.voyage) or stow.revision != @next_revision(stow.voyage) { return "409" }
   @stows.push(stow)
-  if @newest_forecast(stow.voyage.route) is some(forecast) {
+  if @newest_forecast(@route(stow.voyage)) is some(forecast) {
     @rechecks.push(Recheck { stow, forecast })
   }
 
@@ -141,46 +149,72 @@ fn Model.add_forecast(edit self, forecast: Forecast) -> Text {
   @forecasts.push(forecast)
   if @newest_forecast(forecast.route) == some(forecast) { @quiet_for[forecast.route] = 0s }
   affected = Voyage.all
-    .filter(voyage => voyage.route == forecast.route and not @closed.has(voyage))
+    .filter(voyage => @route(voyage) == forecast.route and not @closed.has(voyage))
     .filter_map(voyage => @latest_stow(voyage))
   for stow in affected { @rechecks.push(Recheck { stow, forecast }) }
   "201 {affected.size}"
+}
+
+fn Model.change_route(edit self, voyage: Voyage, route: Route) -> Text {
+  if @closed.has(voyage) { return "409" }
+  @changed_routes[voyage] = route
+  if @latest_stow(voyage) is some(stow) and @newest_forecast(route) is some(forecast) {
+    @rechecks.push_unique(Recheck { stow, forecast })
+  }
+
+  "204"
 }
 
 fn Model.let_pass(edit self, time: Duration) {
   for route in @quiet_for.keys() { @quiet_for[route] += time }
 }
 
-// In the form of `stored_rechecks`.
-pub fn Model.recheck_names(self) -> List<Text> {
-  @rechecks
-    .map(each => "{each.stow.voyage.id()}/{each.stow.revision}@{each.forecast.version}")
-    .sorted()
+// In the form of `stored_rows`.
+pub fn Model.rows(self) -> List<Text> {
+  voyages = Voyage.all.map(voyage => "{voyage.id()} on {@route(voyage).name}")
+  rechecks = @rechecks.map(recheck => {
+    Recheck { stow, forecast } = recheck
+    "{stow.voyage.id()}/{stow.revision}@{forecast.version} on {forecast.route.name}"
+  })
+
+  (voyages + rechecks).sorted()
 }
 
 // Both are as they'll be once every recheck has run.
 fn Model.shown(self, voyage: Voyage) -> Recheck? {
   stow = try @latest_stow(voyage)
-  copy @rechecks.filter(recheck => recheck.stow == stow).max_by(recheck => recheck.forecast.version)
+  copy @rechecks
+    .filter(recheck => recheck.stow == stow and recheck.forecast.route == @route(voyage))
+    .max_by(recheck => recheck.forecast.version)
 }
 
 fn Model.standing(self, voyage: Voyage) -> Text {
   if @closed.has(voyage) { return "closed" }
   stow = @latest_stow(voyage) else return "no_stow"
-  forecast = @newest_forecast(voyage.route) else return "no_forecast"
+  forecast = @newest_forecast(@route(voyage)) else return "no_forecast"
   if not flagged_rows(stow, forecast.sea).is_empty() { return "flagged" }
-  if @quiet_for[voyage.route] > 24h { "stale" } else { "passes" }
+  if @quiet_for[forecast.route] > 24h { "stale" } else { "passes" }
 }
 
 // ## The server
 
 pub data Clients { planner: TestClient, feed: TestClient }
 
+// Each is "voyage on route", or for a recheck, "voyage/revision@version on route".
+pub fn stored_rows() -> List<Text> {
+  test_db.rows("""
+    select id || ' on ' || route from voyage
+    union all select voyage_id || '/' || revision || '@' || version || ' on ' || route from recheck
+    order by 1
+    """)
+    .map(cells => cells[0] else panic("none of those is null"))
+}
+
 // Adds each Voyage.
 pub fn set_up() -> Clients {
   planner = new_planner("ann")
   for voyage in Voyage.all {
-    expect new_voyage(planner, voyage.name, voyage.route.name) == voyage.path()
+    expect new_voyage(planner, voyage.name, voyage.first_route.name) == voyage.path()
   }
 
   Clients { planner, feed: new_feed() }
@@ -200,6 +234,7 @@ pub fn Clients.send(self, request: Request) -> Text {
       if reply.status() >= 300 { return "{reply.status()}" }
       "{reply.status()} {reply.int_at("rechecks_scheduled")}"
     }
+    :reroute(voyage, route) => "{put_route(@planner, voyage.path(), route.name).status()}"
     :close(voyage) => "{@planner.post("{voyage.path()}/close", "").status()}"
   }
 }
@@ -207,16 +242,18 @@ pub fn Clients.send(self, request: Request) -> Text {
 // Waits for the rechecks, and compares all that a planner sees with the model.
 pub fn Clients.expect_settles_as(self, model: Model) {
   wait_for_rechecks()
-  expect stored_rechecks() == model.recheck_names()
+  expect stored_rows() == model.rows()
 
   listed = @planner.get("/voyages")
   for at, voyage in Voyage.all.reversed() {
     seen = @planner.get("{voyage.path()}/flags")
     expect seen.text_at("standing") == model.standing(voyage)
     expect listed.text_at("items.{at}.standing") == model.standing(voyage)
+    expect seen.text_at("voyage.route") == model.route(voyage).name
+    expect listed.json_at("items.{at}.voyage") == seen.json_at("voyage")
     received_at = seen.json_at("newest_received_at")
     expect listed.json_at("items.{at}.newest_received_at") == received_at
-    expect (received_at == "null") == (model.newest_forecast(voyage.route) is none)
+    expect (received_at == "null") == (model.newest_forecast(model.route(voyage)) is none)
     Recheck { stow, forecast } = model.shown(voyage) else {
       expect seen.json_at("flags") == "null"
       continue
@@ -251,7 +288,7 @@ fn Clients.expect_advice_as(self, model: Model, voyage: Voyage) {
 
   Recheck { stow, forecast } = model.shown(voyage) else panic("it has a stow and a forecast")
   expect advice.int_at("revision") == stow.revision and advice.int_at("version") == forecast.version
-  expect advice.json_at("is_stale") == "{model.quiet_for[voyage.route] > 24h}"
+  expect advice.json_at("is_stale") == "{model.quiet_for[forecast.route] > 24h}"
   expect advice.int_at("waypoints.0.flagged_count") == flagged_rows(stow, forecast.sea).size
   expect (advice.json_at("waypoints.0.best") == "null") == (stow.load == :overweight)
 }
@@ -271,6 +308,7 @@ type Step =
   | passage_second(Voyage, Course)  // The same goes for this one.
   | advise(Voyage)
   | forecast(Route, Version, Sea)
+  | reroute(Voyage, Route)
   | close(Voyage)
   | settle
   | crash
@@ -289,6 +327,7 @@ fn compare(steps: [Step]) {
         :passage_next(voyage, course) => :passage(voyage, model.next_revision(voyage), course)
         :passage_second(voyage, course) => :passage(voyage, 2, course)
         :forecast(route, version, sea) => :forecast(route, version, sea)
+        :reroute(voyage, route) => :reroute(voyage, route)
         :close(voyage) => :close(voyage)
         :advise(voyage) => {
           clients.expect_advice_as(model, voyage)
@@ -376,6 +415,36 @@ test "passages and advice aren't mixed up between voyages, revisions or routes" 
   ])
 }
 
+test "a voyage that leaves a route and comes back is checked once under its newest version" {
+  while_away: Step = each(
+    :settle,
+    :forecast(:pacific, 3, :gale),
+    :forecast(:pacific, 1, :gale),
+    :forecast(:suez, 4, :gale),
+    :stow_next(:aurora, :overweight),
+    :passage_next(:aurora, :turned),
+    :pass_time(:long),
+    :close(:aurora),
+    :crash,
+  )
+
+  compare([
+    :stow_next(:aurora, :tall),
+    :stow_next(:borealis, :tall),
+    :stow_next(:corona, :light),
+    :forecast(:pacific, 2, :calm),
+    :forecast(:suez, 1, :calm),
+    :forecast(:suez, 2, :gale),
+    :reroute(:aurora, :suez),
+    :advise(:aurora),
+    while_away,
+    :reroute(:aurora, :pacific),
+    :advise(:aurora),
+    :settle,
+    :reroute(:aurora, :suez),
+  ])
+}
+
 // Nor do they often put each kind of write between a pass and the end of its 24 hours.
 test "only a new highest version on its own route keeps a pass fresh" {
   between: Step = each(
@@ -386,6 +455,7 @@ test "only a new highest version on its own route keeps a pass fresh" {
     :forecast(:suez, 3, :calm),
     :stow_next(:aurora, :light),
     :passage_next(:aurora, :turned),
+    :reroute(:corona, :pacific),
     :crash,
   )
 

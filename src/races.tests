@@ -2,21 +2,21 @@
 import tasks
 import server/scenarios { set_peer }
 import ./model { Model, Request }
-import ./scenes { stored_rechecks, wait_for_rechecks, with_server }
+import ./scenes { wait_for_rechecks, with_server }
 
 with scenarios
 
 // Returns the model after some order of the requests that gives each its answer, and ends with
-// these rechecks.
-fn in_some_order(before: Model, answered: [(Request, Text)], rechecks: [Text]) -> Model? {
+// these rows.
+fn in_some_order(before: Model, answered: [(Request, Text)], rows: [Text]) -> Model? {
   if answered.is_empty() {
-    return if before.recheck_names() == rechecks { copy before } else { none }
+    return if before.rows() == rows { copy before } else { none }
   }
 
   for at, (request, answer) in answered {
     var next = copy before, others = copy answered
     others.remove(at)
-    if next.answer(request) == answer and in_some_order(next, others, rechecks) is some(after) {
+    if next.answer(request) == answer and in_some_order(next, others, rows) is some(after) {
       return after
     }
   }
@@ -45,7 +45,7 @@ fn race(requests: [Request]) {
     })
 
     set_peer("sql", :ok)
-    after = in_some_order(before, answered, stored_rechecks())
+    after = in_some_order(before, answered, model.stored_rows())
     expect after is not none
     if after is some(settled) { clients.expect_settles_as(settled) }
   })
