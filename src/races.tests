@@ -85,3 +85,17 @@ test "a passage races a new version, and a whole stow for the same revision" {
 test "a passage races the stow that it follows, and a closing" {
   race([:stow(:aurora, 2, :overweight), :passage(:aurora, 3, :turned), :close(:aurora)])
 }
+
+test "a change of route races a new version of each route" {
+  race([:forecast(:suez, 1, :gale), :reroute(:aurora, :suez), :forecast(:pacific, 2, :calm)])
+}
+
+test "a change of route races a later revision, and the new route's first version" {
+  race([:reroute(:aurora, :suez), :stow(:aurora, 2, :overweight), :forecast(:suez, 1, :calm)])
+}
+
+test "a change of route races a closing" { race([:reroute(:aurora, :suez), :close(:aurora)]) }
+
+test "two changes of route race each other and a new version" {
+  race([:reroute(:aurora, :suez), :reroute(:aurora, :pacific), :forecast(:pacific, 2, :gale)])
+}

@@ -3,8 +3,8 @@ import server/scenarios { checkpoint, kill, set_peer, start, wait }
 import server/test_db
 import ./samples { plan_of, stack, two_stacks }
 import ./scenes {
-  new_feed, new_planner, new_voyage, post_forecast, put_stow, stored_rechecks, wait_for_rechecks,
-  with_server,
+  new_feed, new_planner, new_voyage, post_forecast, put_route, put_stow, stored_rechecks,
+  wait_for_rechecks, with_server,
 }
 
 with scenarios
@@ -104,6 +104,31 @@ test "whatever fails as a stow is replaced, the voyage never passes on the old o
 
     wait_for_rechecks()
     expect stored_rechecks() == ["1/1@1", "1/2@1"]
+    expect ann.get("{voyage}/flags").text_at("standing") == "flagged"
+  })
+}
+
+test "whatever fails as a route is changed, the voyage never passes on the old one's result" {
+  set_time_limit(10m)
+  with_server(() => {
+    (ann, feed) = (new_planner("ann"), new_feed())
+    voyage = new_voyage(ann, "Aurora")
+    _ = put_stow(ann, voyage, 1, two_stacks())
+    _ = (post_forecast(feed, 1, 1.0), post_forecast(feed, 1, 9.0, "suez"))
+    wait_for_rechecks()
+
+    simulate(() => {
+      _ = put_route(ann, voyage, "suez")
+      wait(1s)
+    })
+
+    before_retry = ann.get("{voyage}/flags")
+    was_saved = before_retry.text_at("voyage.route") == "suez"
+    expect (before_retry.text_at("standing") == "passes") == not was_saved
+    expect put_route(ann, voyage, "suez").status() == 204
+
+    wait_for_rechecks()
+    expect stored_rechecks() == ["1/1@1", "1/1@1"]
     expect ann.get("{voyage}/flags").text_at("standing") == "flagged"
   })
 }

@@ -6,7 +6,7 @@ import server/test_db
 import ./samples { safe_passage, two_stacks }
 import ./scenes {
   answer_in, key_body, logged_in, login_body, new_feed, new_planner, new_voyage, post_forecast,
-  put_passage, put_stow, with_server,
+  put_passage, put_route, put_stow, with_server,
 }
 
 with scenarios
@@ -15,6 +15,7 @@ with scenarios
 // reply to a request that has a password, so its repeat gets 409 `already_done`.
 table Write      | answer: Str | answer_to_repeat: Str | rows_added: Int {
   add_voyage     | "201"       | "201"                 | 1
+  change_route   | "204"       | "204"                 | 0
   close_voyage   | "204"       | "204"                 | 0
   save_stow      | "201"       | "204"                 | 1
   save_passage   | "201"       | "204"                 | 1
@@ -54,6 +55,7 @@ test "a write that's sent twice is done once, and both replies say that it was" 
 
       answer_in(match write {
         :add_voyage => admin.post("/voyages", `{"name":"Borealis","route":"suez"}`)
+        :change_route => put_route(admin, voyage, "suez")
         :close_voyage => admin.post("{voyage}/close", "")
         :save_stow => put_stow(admin, voyage, 1, two_stacks())
         :save_passage => put_passage(admin, voyage, 2, safe_passage())
@@ -69,5 +71,16 @@ test "a write that's sent twice is done once, and both replies say that it was" 
     expected: List<Text> = [write.answer, write.answer_to_repeat]
     expect answers == expected or (timing == :at_once and answers.reversed() == expected)
     expect row_count() == rows_before + write.rows_added
+  })
+}
+
+test "a late repeat of a change of route doesn't undo a later one" {
+  with_server(() => {
+    ann = new_planner("ann")
+    (voyage, keyed) = (new_voyage(ann, "Aurora"), ann.with_header("idempotency-key", "once"))
+    expect put_route(keyed, voyage, "suez").status() == 204
+    expect put_route(ann, voyage, "indian").status() == 204
+    expect put_route(keyed, voyage, "suez").status() == 204
+    expect ann.get("{voyage}/flags").text_at("voyage.route") == "indian"
   })
 }

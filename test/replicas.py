@@ -2,8 +2,8 @@
 """Runs two replicas on one database, with the largest stow and forecast that the service takes.
 
 The first replica is killed in the middle of its rechecks, and the second has to finish them. Then
-the two are sent revisions, closings and versions that race each other, and admins who remove
-each other.
+the two are sent revisions, closings, changes of route and versions that race each other, and admins
+who remove each other.
 """
 import os
 import urllib.error
@@ -50,6 +50,27 @@ def race(admin, feed):
         by_stow_first = sum((number, number - 1) in met for met in pairs)
         by_version_first = sum((number - 1, number) in met for met in pairs)
         assert scheduled[number] == by_stow_first + by_version_first
+
+
+def race_routes(admin, feed):
+    """In each round, one replica takes a new route's version 1 while the other moves voyages there."""
+    plan = largest_plan() | {"bays": []}
+    added = [call(FIRST, "POST", "/voyages", admin, {"name": f"Rover {n}", "route": "port"}) for n in range(6)]
+    voyages = [f"/voyages/{reply[1]['id']}" for reply in added]
+    assert [call(FIRST, "PUT", f"{voyage}/stows/1", admin, plan)[0] for voyage in voyages] == [201] * 6
+    routes = [f"way-{number}" for number in range(20)]
+
+    with ThreadPoolExecutor(8) as pool:
+        for route in routes:
+            forecast = {"route": route, "version": 1, "points": largest_forecast(1)["points"][:1]}
+            posted = pool.submit(call, FIRST, "POST", "/forecasts", feed, forecast)
+            moves = [pool.submit(call, SECOND, "PUT", f"{voyage}/route", admin, {"route": route}) for voyage in voyages]
+            assert [sent.result()[0] for sent in [posted] + moves] == [201] + [204] * 6
+
+    # Whichever came first, each stow met each route's version once.
+    for voyage in voyages:
+        rechecks = call(FIRST, "GET", f"{voyage}/rechecks", admin)[1]["items"]
+        assert [recheck["route"] for recheck in reversed(rechecks)] == routes
 
 
 def remove_each_other():
@@ -129,7 +150,18 @@ def main():
     assert all(len(report["breaches"]) == 12 for report in reports)
     assert call(FIRST, "GET", f"/rechecks/{in_the_end[0]['id']}", admin)[1]["stacks"] == reports
 
+    # Sent another way, it goes by that route's lower version. Sent back, it has its old result again.
+    assert call(FIRST, "POST", "/forecasts", feed, largest_forecast(1) | {"route": "indian"})[0] == 201
+    assert call(SECOND, "PUT", f"{voyage}/route", admin, {"route": "indian"})[0] == 204
+    wait_until("it's rechecked on its new route", lambda: len(finished(FIRST)) == 8)
+    moved = call(FIRST, "GET", f"{voyage}/flags", admin)[1]
+    assert (moved["standing"], moved["flags"]["forecast"]["route"]) == ("flagged", "indian")
+    assert call(SECOND, "PUT", f"{voyage}/route", admin, {"route": "pacific"})[0] == 204
+    assert call(FIRST, "GET", f"{voyage}/flags", admin)[1] == seen
+    assert len(rechecks(FIRST)) == 8
+
     race(admin, feed)
+    race_routes(admin, feed)
     remove_each_other()
 
 
