@@ -54,6 +54,12 @@ data NewRoute is Json { route: RouteName }
 
 // Its results on the route that it leaves stay, and rechecks that are due there still run.
 fn change_route(planner: Planner, edit tx: Tx, id: Int, new: NewRoute) {
+  // It can't write to the stows, and only writes to the voyages once it has found this one open.
+  claim access.stows_for_planner never called
+  claim before access.voyages_for_planner(_) {
+    any get(_, wanted) returned found { wanted == id and found.is_open }
+  }
+
   voyage = get(edit tx, id)
   voyage.check_is_open()
   if voyage.route == new.route { return }
