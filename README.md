@@ -24,6 +24,10 @@ build still shows an old forecast's pass, and can neither save a result nor read
 The same goes for a build from before passages. It can't save a result for a stow that has one, which
 may stay `rechecking` until the last such replica has stopped.
 
+**Stop every replica of a build from before changes of route, before anyone changes one.** Such a
+replica can show a voyage as passing on a result from the route that it left. Once this build has run,
+that one won't start again, but one that's already running carries on.
+
 Log in, issue the feed a key, stow a voyage, post a forecast, and see what it flags:
 
 ```sh
@@ -108,6 +112,17 @@ If every point is passed, they all count and get advice. But a waypoint that's b
 gets 400, so take those waypoints off `passed` to give them orders. Take them all off to follow all of
 the advice, since any that are left on then stop counting.
 
+## Changing a voyage's route
+If the route was misspelled, or the ship is sent another way:
+
+```sh
+curl -s -X PUT $url/voyages/$id/route -H "$planner" --json '{"route": "south-pacific"}'
+```
+
+The voyage keeps its id, name, stows, passage and rechecks. Its standing, flags and advice go by the new
+route's forecasts, beginning with the newest one that's already there. The passage applies to any of the
+new route's waypoints that it names, so send a new one if its `passed` or its orders no longer hold.
+
 ## Routes
 | Who | Route | |
 |-|-|-|
@@ -171,6 +186,9 @@ if the request had a password. A stow, a passage or a forecast needs no such hea
   0. Then it's `passes` if the version is no older than the allowed age, and otherwise `stale`.
 - The flags shown are all of that same result's stacks that failed, and none that passed.
 
+**Proved,** of a change of route: its handler never takes the right to write stows, and takes the right to
+write voyages only once it has read this one as open.
+
 It's also proved that every route but `POST /login` and `GET /healthz` is declared as needing a
 sign-in. That the server library then asks for one is taken on trust, and tested.
 
@@ -178,13 +196,15 @@ The proofs stop at the SQL and the JSON. They don't show that a statement finds 
 rows, that a recheck ever ends, or that the model's formulas are right.
 
 **Checked by the database, on every write,** whichever program sends it:
-- A stow has at most one recheck for each version. A forecast is only saved with a recheck for the
-  latest stow of each open voyage on its route, and a stow with one for its route's newest forecast.
+- A stow has at most one recheck for each version of each route. A forecast is only saved with a recheck
+  for the latest stow of each open voyage on its route, and a stow with one for its route's newest forecast.
+- A stowed voyage's route is only changed if its latest stow has a recheck for the new route's newest
+  forecast, or that route has none.
 - A recheck is only added for an open voyage's latest stow, under a forecast for its own route.
 - A stow, a forecast or a recheck is never deleted. Nor is it altered, but to save a recheck's result,
   once. So no result replaces another.
-- A voyage's revision is that of its latest stow, and never goes back. Its route never changes, and
-  once it's closed it isn't reopened or given a later stow.
+- A voyage's revision is that of its latest stow, and never goes back. Once it's closed, its route never
+  changes, and it isn't reopened or given a later stow.
 - A result's flagged count is the number of its stacks that failed. The database doesn't compare those
   stacks with the stow's, so a result with none, written by hand, would show as a pass.
 - Each stack in a new result has a figure for lift. So a replica of a build from before that check
@@ -196,8 +216,10 @@ rows, that a recheck ever ends, or that the model's formulas are right.
 - That each recheck is finished and saved despite retries and crashes. That's simulated, and also run
   on two real replicas with the largest stow and forecast.
 - That a recheck reads its own stow and forecast and saves what it computed, and that the result shown
-  is the highest version's for the latest stow, with its own forecast. The server is compared with a
-  plain model of it for those, which also shows that valid requests are accepted.
+  is the highest version's for the latest stow on the voyage's present route, with its own forecast. The
+  server is compared with a plain model of it for those, which also shows that valid requests are accepted.
+- That a change of route alters no other voyage, and that a voyage which goes back to a route has its
+  results there again.
 - That a passage which is sent alone is saved with the previous revision's stow, and that a result is shown
   with its own stow's passage. That an order's speed and turn alter the ship's motion as they should.
 - That advice is for the latest stow and the highest version, and its `is_stale`. Its counts and its bests
@@ -207,7 +229,8 @@ rows, that a recheck ever ends, or that the model's formulas are right.
 - That a forecast's age runs from when the route's highest version was received, and that the allowed
   age is `FORECAST_MAX_AGE_S`, or else 24 hours.
 - That a stow and a result from before lift was checked still read back, with no figure for lift.
-- That stows, passages, closings and forecasts which overlap end as if they had come one at a time.
+- That stows, passages, changes of route, closings and forecasts which overlap end as if they had come one
+  at a time.
 - That of two admins who remove each other at once just one succeeds, also on two real replicas, and
   that a removed admin stays out.
 - That a write which is sent twice is done once, and that both replies say so.
