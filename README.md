@@ -157,43 +157,44 @@ If a write to voyages, planners or feed keys gets no reply, send it again under 
 if the request had a password. A stow, a passage or a forecast needs no such header.
 
 ## What's proved, and what isn't
-**Proved,** of the reports that a recheck computes, for any stow and forecast:
-- Every stack has a report, whose weight is the sum of its boxes' weights.
-- A stack passes if and only if its weight and its reported forces are all within their limits. No
-  reported force is lower than the model's, in any tier or at any point that counts.
+The proofs stop at the SQL and the JSON. They don't show that the right rows are found or saved, or that
+a recheck ever ends. Nor do they show that the model's formulas are right, so a force here is the one that
+the model gives, at the one speed and turn that were checked. Going slower can make it larger.
+
+**Proved of a recheck,** for any stow and forecast:
 - Every point of the forecast counts, unless the stow's passage lists it as passed. If it lists them all,
-  they all count. The speed and the turn that are taken for a point are its order's, or else the ship's
-  own speed and no turn.
-- Lift is one of those forces in every report, and its limit is the stack's own, or else 250 kN.
+  they all count.
+- A point is checked at its order's speed and turn. With no order, that's the ship's own speed and no turn.
+- Every stack gets a report, whose weight is the sum of its boxes' weights. A recheck that's cut short
+  fails, and never gives just some of the reports.
+- No force is reported lower than it is, in any tier or at any point that counts.
+- A stack passes just when its weight and its reported forces are all within their limits. Lift is always
+  one of those forces, and its limit is the stack's own, or else 250 kN.
 - A flagged stack names every force that's over its limit, once, with that limit, and names no other.
-- A flag for a force is in kN. It names a waypoint that counts and a tier where the model gives just that
-  force, rounded up, and for a lashing, that lashing's own tier. A flag for a weight is in kg, with no place.
+- A flag for a force gives it in kN, rounded up, with a waypoint and a tier where the stack meets it. That
+  waypoint counts, and a lashing's tier is its own. A flag for a weight is in kg, with no place.
 
-**Proved,** of the advice that's computed, for any stow and forecast:
-- It has an entry for each point that counts, in the forecast's order. Its `flagged_count` is 0 just when
-  every stack is within its limits there, under the present passage.
-- At a `best`, every stack is within its limits, and at each speed and turn that's ranked above it, some
-  stack isn't. It's null just when that's so of all that are tried. Which ones are tried, and how they're
-  ranked, is only tested.
-- If every entry has a `best`, then a recheck flags no stack of that stow under that forecast, given those
-  as its orders and the same points to count.
+**Proved of advice,** for any stow and forecast:
+- It has an entry for each point that counts, in the forecast's order.
+- `flagged_count` is 0 just when every stack is within its limits there, under the present passage.
+- `best` is the first speed and turn, of those that are tried, at which every stack is within its limits.
+  It's null just when there's none. Which are tried, and that those which make most way come first, is
+  only tested.
+- If every entry has a `best`, then with those as its orders, and the same points counting, a recheck flags
+  no stack of that stow under that forecast.
 
-**Proved,** of whichever rows the database returns:
-- A recheck's job either fails, or hands on all of those reports for the stow and the forecast that it
-  read.
-- A voyage is `passes`, `stale` or `flagged` just when it's open and stowed, and its result is for its
-  newest version, whose time of receipt is known. It's `flagged` unless that result's flagged count is
-  0. Then it's `passes` if the version is no older than the allowed age, and otherwise `stale`.
+**Proved of a voyage's standing and flags.** Finding its newest forecast and its latest result is only tested.
+- A voyage is `passes`, `stale` or `flagged` just when it's open and stowed, and its latest result is for
+  its newest forecast.
+- It's then `flagged` if that result's flagged count isn't 0. Otherwise it `passes` until the forecast is
+  over the allowed age, and is then `stale`.
 - The flags shown are all of that same result's stacks that failed, and none that passed.
 
-**Proved,** of a change of route: its handler never takes the right to write stows, and takes the right to
-write voyages only once it has read this one as open.
+**Proved of a change of route:** it alters no stow, and alters no voyage unless it has found the one that
+it names open. That it alters only that one is only tested.
 
-It's also proved that every route but `POST /login` and `GET /healthz` is declared as needing a
-sign-in. That the server library then asks for one is taken on trust, and tested.
-
-The proofs stop at the SQL and the JSON. They don't show that a statement finds or saves the right
-rows, that a recheck ever ends, or that the model's formulas are right.
+**Proved of signing in:** every request but `POST /login` and `GET /healthz` is marked as needing it. That
+the server library then asks for it is only tested.
 
 **Checked by the database, on every write,** whichever program sends it:
 - A stow has at most one recheck for each version of each route. A forecast is only saved with a recheck
@@ -217,7 +218,7 @@ rows, that a recheck ever ends, or that the model's formulas are right.
   on two real replicas with the largest stow and forecast.
 - That a recheck reads its own stow and forecast and saves what it computed, and that the result shown
   is the highest version's for the latest stow on the voyage's present route, with its own forecast. The
-  server is compared with a plain model of it for those, which also shows that valid requests are accepted.
+  server is compared with a plain version of it for those, which also shows that valid requests are accepted.
 - That a change of route alters no other voyage, and that a voyage which goes back to a route has its
   results there again.
 - That a passage which is sent alone is saved with the previous revision's stow, and that a result is shown
