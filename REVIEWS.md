@@ -49,3 +49,51 @@ and a calm is the same at 1 m.
    for the whole stow. README.md says so at its top.
 8. **A result with no stacks, written into the database by hand, shows as `passes`** in a storm. README.md
    says so. No request can do it.
+
+## 2027-01-07, of bbfbbd2
+**No bug was found.** This review looked where the one above didn't, on the built program:
+- Upgrades from real builds from before lift (5e59d83), passages (1211137) and changes of route (823b759),
+  each left running beside this one. The oldest was also killed with six of the largest rechecks due,
+  which this one finished. Old stows and results read back, and none of the three would start again.
+- A replica frozen in mid-recheck until another took over, and then woken. A SIGTERM while busy, a database
+  that went silent for a minute, and a dump and restore. No result was lost or changed.
+- A history of 10,000 voyages, 100,000 forecasts and a million rechecks, written in by hand. Each request
+  that was timed took under 0.1 seconds, and paging gave every voyage once.
+- Up to 32 of the largest stows, passages or flags at once, and large stows while the feed kept posting.
+- Text and numbers that a database might alter: NUL, half a surrogate pair, combining marks, -0 and 5e-324.
+  Each was refused, or was saved and known again as a repeat. The ends of the ranges gave no panic.
+- Another list's `after`, revisions at the ends of 64 bits, an `idempotency-key` reused for another voyage,
+  and a planner's name in `ADMIN_NAME`, which didn't make them an admin.
+- Advice on 600 unlike stacks at 40 points, for a 50-knot ship. It took 0.13 seconds.
+
+### More gaps for the owner to decide
+Each was seen, and none breaks a written rule. The first five can show `passes` for a ship that's over its
+limits. The stow, the storm and the calm are as above.
+
+9. **A late repeat of a change of route undoes a colleague's.** One planner changes to a calm route, and
+   another then to a stormy one, where it's `flagged` at 1018 kN. The first request is sent again, gets 204,
+   and the voyage `passes`, on the calm route. An `idempotency-key` prevents that, but is optional. A stow
+   guards against it by its revision. Should a change name the route that it expects to leave?
+10. **An old forecast that's delivered late counts as fresh.** A voyage is `stale` under a calm. The same
+    points come as the next version, and it `passes` for the whole allowed age. So a feed that clears a
+    backlog, or renumbers its last forecast, renews every pass. The age runs from receipt, as the ticket
+    asked, and a forecast can't say when it was issued (`issued_at` gets 400). Should it?
+11. **A storm that's posted under a misspelled route gets 201,** and the voyage still `passes` on its last
+    calm until that's stale. Only the receipt's `rechecks_scheduled: 0` shows it. Does the feed read that?
+12. **A pass from before lift was checked stands after the upgrade.** Ten boxes of 5,000 kg with no lashings,
+    at 9 m, 14 s and 45°, still `passes`, while its advice says 1 flagged. The next revision flags a lift of
+    412 against 250. The ticket asked for this, but README.md's steps for upgrading don't mention it. Should
+    they say to post a new version for each route?
+13. **An old replica that's left running gives wrong answers.** README.md says to stop them, but nothing
+    enforces it.
+    - One from before changes of route shows `passes` for a voyage moved from a calm `south-pacific` to a
+      stormy `north-pacific`, both at version 1. This build shows `flagged`. README.md warns of that.
+    - One from before passages shows a pass without the orders that it rests on. It also answers 204 to a
+      stow with no passage, under a revision that was saved with one, and saves nothing. This build gives
+      409. README.md warns of neither.
+14. **`GET /healthz` says 200 while the database is unreachable,** and other requests get 503. So a load
+    balancer would keep sending the feed to a replica that's cut off. Should it check the database?
+15. **Under heavy load a stow can get 503, and a recheck can wait behind superseded ones.** Of 8 of the largest
+    stows sent at once, while their route got several versions a second, 1 to 3 got 503. Sent again later,
+    one that was refused got 201. After 20 versions at once for 20 ships of 600 stacks, a one-stack voyage on
+    another route was `rechecking` for 3 seconds in one run, and 20 in another. Should newest versions go first?
