@@ -3,7 +3,8 @@ import json
 import server/scenarios { TestClient, anonymous }
 import ./orders { verdict }
 import ./plan { Passage }
-import ./samples { order, readme_plan }
+import ./samples { order, point, readme_plan }
+import ./sea { Point }
 import ./scenes {
   answer_in, new_feed, new_planner, new_voyage, put_passage, put_route, put_stow, stored_rechecks,
   wait_for_rechecks, with_server,
@@ -181,5 +182,36 @@ test "the list of rechecks pages through those that share a revision and a versi
     }
 
     expect page.text_at("items.0.route") == "suez"
+  })
+}
+
+// Both routes have a wp1 and a wp2, and only the south's wp1 is a storm.
+fn forecast_east_and_south(feed: TestClient) {
+  for (route, height_m) in [("east", calm), ("south", storm)] {
+    points = [
+      Point { ..point(height_m, 12.0, 90.0), waypoint: "wp1" },
+      Point { ..point(calm, 12.0, 90.0), waypoint: "wp2" },
+    ]
+
+    scenes.post_points(feed, 1, points, route)
+  }
+}
+
+const flagged_at_wp1: List<Text> = ["flagged", "corner_post 1018 wp1", "lift 329 wp1"]
+
+test "a change of route that's sent again late, with no key, doesn't undo a colleague's" {
+  with_server(() => {
+    (ann, bo) = (new_planner("ann"), new_planner("bo"))
+    forecast_east_and_south(new_feed())
+    voyage = stowed_voyage(ann, "Aurora", "indian")
+    expect put_route(ann, voyage, "east").status() == 204
+    expect put_route(bo, voyage, "south").status() == 204
+    expect verdict(ann, voyage) == flagged_at_wp1
+
+    late = put_route(ann, voyage, "east")
+    expect verdict(ann, voyage) == flagged_at_wp1
+    expect answer_in(late) == "409 wrong_route" and late.text_at("error").contains("south")
+    expect ann.get("{voyage}/flags").text_at("voyage.route") == "south"
+    expect put_route(bo, voyage, "south").status() == 204
   })
 }

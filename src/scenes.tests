@@ -68,8 +68,8 @@ pub fn post_forecast(
   feed.post("/forecasts", forecast_json(version, height_m, route))
 }
 
-pub fn post_points(feed: TestClient, version: Int, points: [Point]) {
-  body = json.object().put("route", "pacific").put("version", version).put("points", points)
+pub fn post_points(feed: TestClient, version: Int, points: [Point], route: Str = "pacific") {
+  body = json.object().put("route", route).put("version", version).put("points", points)
   expect feed.post("/forecasts", body.finish()).status() == 201
 }
 
