@@ -20,7 +20,8 @@ fn set_up_planner(name: Str) -> Customer {
   _ = put_stow(planner, voyage, 1, Plan { ..stow, passage })
   _ = scenes.put_passage(planner, voyage, 2, passage)
   _ = post_forecast(feed, 1, 9.0, name)
-  for route in ["indian", name] { _ = scenes.put_route(planner, voyage, route) }
+  _ = scenes.put_route(planner, voyage, name, "indian")
+  _ = scenes.put_route(planner, voyage, "indian", name)
   wait_for_rechecks()
 
   password = scenes.password_of("{name}2")

@@ -12,7 +12,7 @@ import ./scenes {
 
 with scenarios
 
-pub type Route = pacific | suez
+pub type Route = pacific | suez | indian
 
 pub table Voyage | first_route: Route {
   aurora         | :pacific
@@ -73,7 +73,7 @@ pub type Request =
   | stow(Voyage, Int, Load)
   | passage(Voyage, Int, Course)
   | forecast(Route, Version, Sea)
-  | reroute(Voyage, Route)
+  | reroute(Voyage, from: Route, to: Route)
   | close(Voyage)
 
 // ## The model
@@ -111,7 +111,8 @@ fn Model.next_revision(self, voyage: Voyage) -> Int {
   @stows.count(stow => stow.voyage == voyage) + 1
 }
 
-// Returns the status, and for a forecast that's taken, how many rechecks it scheduled.
+// Returns the status. A forecast that's taken also has how many rechecks it scheduled, and a change
+// of route that's refused has why.
 pub fn Model.answer(edit self, request: Request) -> Text {
   match request {
     :stow(voyage, revision, load) => @add_stow(Stow { voyage, revision, load, stowed_in: revision })
@@ -121,7 +122,7 @@ pub fn Model.answer(edit self, request: Request) -> Text {
       @add_stow(Stow { ..previous, revision, course })
     }
     :forecast(route, version, sea) => @add_forecast(Forecast { route, version, sea })
-    :reroute(voyage, route) => @change_route(voyage, route)
+    :reroute(voyage, from, route) => @change_route(voyage, from, route)
     :close(voyage) => {
       @closed.push(voyage)
       "204"
@@ -155,8 +156,10 @@ fn Model.add_forecast(edit self, forecast: Forecast) -> Text {
   "201 {affected.size}"
 }
 
-fn Model.change_route(edit self, voyage: Voyage, route: Route) -> Text {
-  if @closed.has(voyage) { return "409" }
+fn Model.change_route(edit self, voyage: Voyage, from: Route, route: Route) -> Text {
+  if @closed.has(voyage) { return "409 voyage_closed" }
+  if @route(voyage) == route { return "204" }
+  if @route(voyage) != from { return "409 wrong_route" }
   @changed_routes[voyage] = route
   if @latest_stow(voyage) is some(stow) and @newest_forecast(route) is some(forecast) {
     @rechecks.push_unique(Recheck { stow, forecast })
@@ -234,7 +237,9 @@ pub fn Clients.send(self, request: Request) -> Text {
       if reply.status() >= 300 { return "{reply.status()}" }
       "{reply.status()} {reply.int_at("rechecks_scheduled")}"
     }
-    :reroute(voyage, route) => "{put_route(@planner, voyage.path(), route.name).status()}"
+    :reroute(voyage, from, route) => {
+      scenes.answer_in(put_route(@planner, voyage.path(), from.name, route.name))
+    }
     :close(voyage) => "{@planner.post("{voyage.path()}/close", "").status()}"
   }
 }
@@ -308,7 +313,8 @@ type Step =
   | passage_second(Voyage, Course)  // The same goes for this one.
   | advise(Voyage)
   | forecast(Route, Version, Sea)
-  | reroute(Voyage, Route)
+  | reroute(Voyage, Route)  // from the route that it's on
+  | reroute_from(Voyage, Route, Route)
   | close(Voyage)
   | settle
   | crash
@@ -327,7 +333,8 @@ fn compare(steps: [Step]) {
         :passage_next(voyage, course) => :passage(voyage, model.next_revision(voyage), course)
         :passage_second(voyage, course) => :passage(voyage, 2, course)
         :forecast(route, version, sea) => :forecast(route, version, sea)
-        :reroute(voyage, route) => :reroute(voyage, route)
+        :reroute(voyage, route) => :reroute(voyage, model.route(voyage), route)
+        :reroute_from(voyage, from, route) => :reroute(voyage, from, route)
         :close(voyage) => :close(voyage)
         :advise(voyage) => {
           clients.expect_advice_as(model, voyage)
@@ -442,6 +449,17 @@ test "a voyage that leaves a route and comes back is checked once under its newe
     :advise(:aurora),
     :settle,
     :reroute(:aurora, :suez),
+  ])
+}
+
+test "a voyage only leaves the route that a change names, wherever it has got to since" {
+  compare([
+    :stow_next(:aurora, :tall),
+    :forecast(:pacific, 1, :calm),
+    :forecast(:suez, 1, :calm),
+    :forecast(:indian, 1, :gale),
+    :reroute(:aurora, :indian),
+    :reroute_from(:aurora, each(Route.all), each(Route.all)),
   ])
 }
 

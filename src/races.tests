@@ -87,15 +87,33 @@ test "a passage races the stow that it follows, and a closing" {
 }
 
 test "a change of route races a new version of each route" {
-  race([:forecast(:suez, 1, :gale), :reroute(:aurora, :suez), :forecast(:pacific, 2, :calm)])
+  race([
+    :forecast(:suez, 1, :gale),
+    :reroute(:aurora, :pacific, :suez),
+    :forecast(:pacific, 2, :calm),
+  ])
 }
 
 test "a change of route races a later revision, and the new route's first version" {
-  race([:reroute(:aurora, :suez), :stow(:aurora, 2, :overweight), :forecast(:suez, 1, :calm)])
+  race([
+    :reroute(:aurora, :pacific, :suez),
+    :stow(:aurora, 2, :overweight),
+    :forecast(:suez, 1, :calm),
+  ])
 }
 
-test "a change of route races a closing" { race([:reroute(:aurora, :suez), :close(:aurora)]) }
+test "a change of route races a closing" {
+  race([:reroute(:aurora, :pacific, :suez), :close(:aurora)])
+}
 
 test "two changes of route race each other and a new version" {
-  race([:reroute(:aurora, :suez), :reroute(:aurora, :pacific), :forecast(:pacific, 2, :gale)])
+  race([
+    :reroute(:aurora, :pacific, :suez),
+    :reroute(:aurora, :suez, :pacific),
+    :forecast(:pacific, 2, :gale),
+  ])
+}
+
+test "of two changes that race to leave one route, just one is made" {
+  race([:reroute(:aurora, :pacific, :suez), :reroute(:aurora, :pacific, :indian)])
 }

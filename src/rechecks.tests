@@ -118,14 +118,14 @@ test "whatever fails as a route is changed, the voyage never passes on the old o
     wait_for_rechecks()
 
     simulate(() => {
-      _ = put_route(ann, voyage, "suez")
+      _ = put_route(ann, voyage, "pacific", "suez")
       wait(1s)
     })
 
     before_retry = ann.get("{voyage}/flags")
     was_saved = before_retry.text_at("voyage.route") == "suez"
     expect (before_retry.text_at("standing") == "passes") == not was_saved
-    expect put_route(ann, voyage, "suez").status() == 204
+    expect put_route(ann, voyage, "pacific", "suez").status() == 204
 
     wait_for_rechecks()
     expect stored_rechecks() == ["1/1@1", "1/1@1"]

@@ -55,7 +55,7 @@ test "a write that's sent twice is done once, and both replies say that it was" 
 
       answer_in(match write {
         :add_voyage => admin.post("/voyages", `{"name":"Borealis","route":"suez"}`)
-        :change_route => put_route(admin, voyage, "suez")
+        :change_route => put_route(admin, voyage, "pacific", "suez")
         :close_voyage => admin.post("{voyage}/close", "")
         :save_stow => put_stow(admin, voyage, 1, two_stacks())
         :save_passage => put_passage(admin, voyage, 2, safe_passage())
@@ -74,13 +74,14 @@ test "a write that's sent twice is done once, and both replies say that it was" 
   })
 }
 
-test "a late repeat of a change of route doesn't undo a later one" {
+test "a keyed repeat of a change of route doesn't undo a later one, even one that went back" {
+  later: Str = each("indian", "pacific")
   with_server(() => {
     ann = new_planner("ann")
     (voyage, keyed) = (new_voyage(ann, "Aurora"), ann.with_header("idempotency-key", "once"))
-    expect put_route(keyed, voyage, "suez").status() == 204
-    expect put_route(ann, voyage, "indian").status() == 204
-    expect put_route(keyed, voyage, "suez").status() == 204
-    expect ann.get("{voyage}/flags").text_at("voyage.route") == "indian"
+    expect put_route(keyed, voyage, "pacific", "suez").status() == 204
+    expect put_route(ann, voyage, "suez", later).status() == 204
+    expect put_route(keyed, voyage, "pacific", "suez").status() == 204
+    expect ann.get("{voyage}/flags").text_at("voyage.route") == later
   })
 }

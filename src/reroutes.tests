@@ -41,7 +41,7 @@ test "a voyage whose route is corrected goes by the forecast that's already ther
     voyage = stowed_voyage(ann, "Aurora", "north-pacfic")
     expect settled_standing(ann, voyage) == "no_forecast"
 
-    expect put_route(ann, voyage, "north-pacific").status() == 204
+    expect put_route(ann, voyage, "north-pacfic", "north-pacific").status() == 204
     expect verdict(ann, voyage) == flagged
     expect ann.get("{voyage}/advice").json_at("waypoints")
       == `[{"waypoint":"aleutians","flagged_count":1,"best":{"speed_knots":18,"turn_deg":30}}]`
@@ -53,7 +53,7 @@ test "a voyage whose route is corrected goes by the forecast that's already ther
     expect ann.get("{voyage}/stows/1").body == json.encode(readme_plan())
 
     // The same change again does nothing.
-    expect put_route(ann, voyage, "north-pacific").status() == 204
+    expect put_route(ann, voyage, "north-pacfic", "north-pacific").status() == 204
     expect ann.get("{voyage}/flags").body == seen.body and stored_rechecks() == ["1/1@1"]
     expect put_stow(ann, voyage, 2, readme_plan()).status() == 201
   })
@@ -69,7 +69,7 @@ test "a voyage that's sent another way keeps its history, and leaves the other v
     earlier_path = "/rechecks/{ann.get("{aurora}/flags").int_at("flags.recheck.id")}"
     (earlier, other) = (ann.get(earlier_path), ann.get("{borealis}/flags"))
 
-    expect put_route(ann, aurora, "south-pacific").status() == 204
+    expect put_route(ann, aurora, "north-pacific", "south-pacific").status() == 204
     expect verdict(ann, aurora) == ["passes"]
     seen = ann.get("{aurora}/flags")
     expect seen.int_at("newest_version") == 5
@@ -96,7 +96,7 @@ test "a voyage takes its passage to the new route" {
     passage = Passage { orders: [order("aleutians", 18.0, 30)] }
     expect put_passage(ann, voyage, 2, passage).status() == 201
 
-    expect put_route(ann, voyage, "north-pacific").status() == 204
+    expect put_route(ann, voyage, "north-pacfic", "north-pacific").status() == 204
     expect verdict(ann, voyage) == ["passes"]
     seen = ann.get("{voyage}/flags")
     expect seen.int_at("voyage.revision") == 2
@@ -109,41 +109,55 @@ test "a route can be changed before there's a stow, or to one that has no foreca
     (ann, feed) = (new_planner("ann"), new_feed())
     _ = forecast(feed, "north-pacific", 1, storm)
     aurora = new_voyage(ann, "Aurora", "north-pacfic")
-    expect put_route(ann, aurora, "north-pacific").status() == 204
+    expect put_route(ann, aurora, "north-pacfic", "north-pacific").status() == 204
     expect settled_standing(ann, aurora) == "no_stow" and stored_rechecks().is_empty()
     _ = put_stow(ann, aurora, 1, readme_plan())
     expect verdict(ann, aurora) == flagged
 
     borealis = stowed_voyage(ann, "Borealis", "north-pacfic")
-    expect put_route(ann, borealis, "indian").status() == 204
+    expect put_route(ann, borealis, "north-pacfic", "indian").status() == 204
     expect settled_standing(ann, borealis) == "no_forecast"
     expect forecast(feed, "indian", 1, calm) == 1
     expect verdict(ann, borealis) == ["passes"]
   })
 }
 
-test "a change of route needs a planner, a good name and an open voyage" {
+test "a change of route needs a planner, good names and an open voyage" {
   with_server(() => {
     (ann, feed) = (new_planner("ann"), new_feed())
     voyage = stowed_voyage(ann, "Aurora", "north-pacific")
     before = ann.get("{voyage}/flags")
-    for bad in [`{"route": "North Pacific"}`, `{"route": ""}`, `{}`] {
-      expect ann.put("{voyage}/route", bad).status() == 400
+    bad_ones = [
+      `{"from": "north-pacific", "route": "North Pacific"}`,
+      `{"from": "north-pacific", "route": ""}`,
+      `{"from": "north-pacific"}`,
+      `{"from": "North Pacific", "route": "north-pacific"}`,
+      `{"from": null, "route": "indian"}`,
+      `{"route": "indian"}`,
+      `{}`,
+    ]
+
+    for bad in bad_ones {
+      for path in [voyage, "/voyages/999999"] {
+        expect ann.put("{path}/route", bad).status() == 400
+      }
     }
 
-    expect put_route(ann, "/voyages/999999", "indian").status() == 404
+    expect put_route(ann, "/voyages/999999", "north-pacific", "indian").status() == 404
     for outsider in [feed, anonymous()] {
-      expect put_route(outsider, voyage, "indian").status() == 401
+      expect put_route(outsider, voyage, "north-pacific", "indian").status() == 401
     }
 
     expect ann.get("{voyage}/flags").body == before.body
 
     _ = ann.post("{voyage}/close", "")
-    for route in ["north-pacific", "indian"] {
-      expect answer_in(put_route(ann, voyage, route)) == "409 voyage_closed"
+    for from in ["north-pacific", "suez"] {
+      for route in ["north-pacific", "indian"] {
+        expect answer_in(put_route(ann, voyage, from, route)) == "409 voyage_closed"
+      }
     }
 
-    expect put_route(ann, voyage, "Indian").status() == 400
+    expect put_route(ann, voyage, "north-pacific", "Indian").status() == 400
     expect ann.get("{voyage}/flags").text_at("voyage.route") == "north-pacific"
   })
 }
@@ -156,8 +170,12 @@ test "a pass on the route that it left isn't shown, whichever route's version is
     _ = (forecast(feed, "south-pacific", 2, calm), forecast(feed, "north-pacific", version, storm))
     expect verdict(ann, voyage) == ["passes"]
 
-    for (route, standing) in [("indian", "no_forecast"), ("north-pacific", "rechecking")] {
-      _ = put_route(ann, voyage, route)
+    changes = [
+      ("south-pacific", "indian", "no_forecast"),
+      ("indian", "north-pacific", "rechecking"),
+    ]
+    for (from, route, standing) in changes {
+      _ = put_route(ann, voyage, from, route)
       seen = ann.get("{voyage}/flags")
       expect seen.text_at("standing") == standing and seen.json_at("flags") == "null"
     }
@@ -170,9 +188,10 @@ test "the list of rechecks pages through those that share a revision and a versi
   with_server(() => {
     (ann, feed) = (new_planner("ann"), new_feed())
     voyage = stowed_voyage(ann, "Aurora", "suez")
-    for route in ["suez", "baltic", "indian"] {
+    _ = forecast(feed, "suez", 1, calm)
+    for (from, route) in [("suez", "baltic"), ("baltic", "indian")] {
       _ = forecast(feed, route, 1, calm)
-      _ = put_route(ann, voyage, route)
+      _ = put_route(ann, voyage, from, route)
     }
 
     var page = ann.get("{voyage}/rechecks?limit=1")
@@ -204,14 +223,22 @@ test "a change of route that's sent again late, with no key, doesn't undo a coll
     (ann, bo) = (new_planner("ann"), new_planner("bo"))
     forecast_east_and_south(new_feed())
     voyage = stowed_voyage(ann, "Aurora", "indian")
-    expect put_route(ann, voyage, "east").status() == 204
-    expect put_route(bo, voyage, "south").status() == 204
+    expect put_route(ann, voyage, "indian", "east").status() == 204
+    expect put_route(bo, voyage, "east", "south").status() == 204
     expect verdict(ann, voyage) == flagged_at_wp1
 
-    late = put_route(ann, voyage, "east")
+    late = put_route(ann, voyage, "indian", "east")
     expect verdict(ann, voyage) == flagged_at_wp1
     expect answer_in(late) == "409 wrong_route" and late.text_at("error").contains("south")
     expect ann.get("{voyage}/flags").text_at("voyage.route") == "south"
-    expect put_route(bo, voyage, "south").status() == 204
+    expect put_route(bo, voyage, "east", "south").status() == 204
+  })
+}
+
+test "wrong_route names the voyage's route in full, however long that is" {
+  with_server(() => {
+    (ann, longest) = (new_planner("ann"), "far-".repeat(25))
+    refused = put_route(ann, new_voyage(ann, "Aurora", longest), "indian", "east")
+    expect answer_in(refused) == "409 wrong_route" and refused.text_at("error").contains(longest)
   })
 }

@@ -79,8 +79,8 @@ pub fn new_voyage(planner: TestClient, name: Str, route: Str = "pacific") -> Tex
   "/voyages/{planner.post("/voyages", body).int_at("id")}"
 }
 
-pub fn put_route(planner: TestClient, voyage: Str, route: Str) -> Reply {
-  planner.put("{voyage}/route", json.object().put("route", route).finish())
+pub fn put_route(planner: TestClient, voyage: Str, from: Str, route: Str) -> Reply {
+  planner.put("{voyage}/route", json.object().put("from", from).put("route", route).finish())
 }
 
 pub fn put_stow(planner: TestClient, voyage: Str, revision: Int, stow: Plan) -> Reply {

@@ -50,14 +50,15 @@ fn add_voyage(planner: Planner, edit tx: Tx, new: NewVoyage) -> Created<Voyage> 
   Created(added else fail error.conflict("An open voyage has that name.", code: "name_taken"))
 }
 
-data NewRoute is Json { route: RouteName }
+data NewRoute is Json { from: RouteName, route: RouteName }
 
 // Its results on the route that it leaves stay, and rechecks that are due there still run.
 fn change_route(planner: Planner, edit tx: Tx, id: Int, new: NewRoute) {
-  // It can't write to the stows, and only writes to the voyages once it has found this one open.
+  // It can't write to the stows, and only writes to the voyages once it has found this one open,
+  // and on the route that the planner means to leave.
   claim access.stows_for_planner never called
   claim before access.voyages_for_planner(_) {
-    any get(_, wanted) returned found { wanted == id and found.is_open }
+    any get(_, wanted) returned found { wanted == id and found.is_open and found.route == new.from }
   }
 
   voyage = get(edit tx, id)

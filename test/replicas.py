@@ -61,10 +61,11 @@ def race_routes(admin, feed):
     routes = [f"way-{number}" for number in range(20)]
 
     with ThreadPoolExecutor(8) as pool:
-        for route in routes:
+        for left, route in zip(["port"] + routes, routes):
             forecast = {"route": route, "version": 1, "points": largest_forecast(1)["points"][:1]}
             posted = pool.submit(call, FIRST, "POST", "/forecasts", feed, forecast)
-            moves = [pool.submit(call, SECOND, "PUT", f"{voyage}/route", admin, {"route": route}) for voyage in voyages]
+            change = {"from": left, "route": route}
+            moves = [pool.submit(call, SECOND, "PUT", f"{voyage}/route", admin, change) for voyage in voyages]
             assert [sent.result()[0] for sent in [posted] + moves] == [201] + [204] * 6
 
     # Whichever came first, each stow met each route's version once.
@@ -152,11 +153,11 @@ def main():
 
     # Sent another way, it goes by that route's lower version. Sent back, it has its old result again.
     assert call(FIRST, "POST", "/forecasts", feed, largest_forecast(1) | {"route": "indian"})[0] == 201
-    assert call(SECOND, "PUT", f"{voyage}/route", admin, {"route": "indian"})[0] == 204
+    assert call(SECOND, "PUT", f"{voyage}/route", admin, {"from": "pacific", "route": "indian"})[0] == 204
     wait_until("it's rechecked on its new route", lambda: len(finished(FIRST)) == 8)
     moved = call(FIRST, "GET", f"{voyage}/flags", admin)[1]
     assert (moved["standing"], moved["flags"]["forecast"]["route"]) == ("flagged", "indian")
-    assert call(SECOND, "PUT", f"{voyage}/route", admin, {"route": "pacific"})[0] == 204
+    assert call(SECOND, "PUT", f"{voyage}/route", admin, {"from": "indian", "route": "pacific"})[0] == 204
     assert call(FIRST, "GET", f"{voyage}/flags", admin)[1] == seen
     assert len(rechecks(FIRST)) == 8
 
