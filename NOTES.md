@@ -22,6 +22,7 @@ None.
 11. No point of a forecast is left out of a recheck unless that stow's passage lists it as passed.
 12. Changing a voyage's route alters no stow, and no other voyage.
 13. A closed voyage's route never changes.
+14. A voyage's route changes only from the route that the planner named, even when requests overlap.
 
 ## Other rules
 - All planners share all voyages. An admin is a planner too. Admins come only from `ADMIN_NAME` and
@@ -66,7 +67,6 @@ None.
   those already superseded. Another route's results are never shown as the voyage's flags, so those are
   null until it has a result on this one.
 - A voyage that goes back to a route gets back its latest stow's results there, and none is run again.
-- A bad route name gets 400 even if the voyage is unknown or closed.
 - A voyage's rechecks are listed by revision and then by version, highest first, whatever their routes.
   Of two that tie, the one that was scheduled later comes first.
 - A new stow is checked at once under its route's newest forecast, and not under those already

@@ -113,15 +113,28 @@ gets 400, so take those waypoints off `passed` to give them orders. Take them al
 the advice, since any that are left on then stop counting.
 
 ## Changing a voyage's route
-If the route was misspelled, or the ship is sent another way:
+If the route was misspelled, or the ship is sent another way, name the route that it leaves and the new one:
 
 ```sh
-curl -s -X PUT $url/voyages/$id/route -H "$planner" --json '{"route": "south-pacific"}'
+curl -s -X PUT $url/voyages/$id/route -H "$planner" --json '{"from": "north-pacific", "route": "south-pacific"}'
 ```
 
 The voyage keeps its id, name, stows, passage and rechecks. Its standing, flags and advice go by the new
 route's forecasts, beginning with the newest one that's already there. The passage applies to any of the
 new route's waypoints that it names, so send a new one if its `passed` or its orders no longer hold.
+
+The first of these that applies is the answer, and only the last changes anything:
+
+| Answer | When |
+|-|-|
+| 400 | Either name is bad or missing |
+| 404, or 409 `voyage_closed` | The voyage is unknown, or closed |
+| 204 | It's already on `route` |
+| 409 `wrong_route` | It isn't on `from`. The message names the route that it's on |
+| 204 | Otherwise |
+
+So a request that's sent again late doesn't undo a colleague's change. **But if the voyage has since gone
+back to `from`, only an `idempotency-key` can tell a repeat,** and without one the change is made again.
 
 ## Routes
 | Who | Route | |
@@ -129,7 +142,7 @@ new route's waypoints that it names, so send a new one if its `passed` or its or
 | Anyone | `POST /login`, `GET /healthz` | |
 | Feed | `POST /forecasts` | 201 for a new version, 200 for a repeat, and 409 if its points differ |
 | Planner | `POST /voyages`, `POST /voyages/:id/close` | A closed voyage gets no more rechecks |
-| | `PUT /voyages/:id/route` | Takes `route`, and gets 204, or 409 `voyage_closed`. The voyage then goes by that route's forecasts |
+| | `PUT /voyages/:id/route` | Takes `from` and `route`, and gets 204, or a refusal as above. The voyage then goes by that route's forecasts |
 | | `PUT /voyages/:id/stows/:revision` | 201 for the next revision, 204 for a repeat, and otherwise 409. `GET` reads it back |
 | | `PUT /voyages/:id/passages/:revision` | The same, for the previous revision's stow with this passage. 409 if there's no such stow |
 | | `GET /voyages/:id/advice` | For its latest stow and its route's highest version. 409 `voyage_closed`, `no_stow` or `no_forecast`, and 503 after 30 seconds |
@@ -191,7 +204,7 @@ the model gives, at the one speed and turn that were checked. Going slower can m
 - The flags shown are all of that same result's stacks that failed, and none that passed.
 
 **Proved of a change of route:** it alters no stow, and alters no voyage unless it has found the one that
-it names open. That it alters only that one is only tested.
+it names open, and on the route in `from`. That it alters only that one is only tested.
 
 **Proved of signing in:** every request but `POST /login` and `GET /healthz` is marked as needing it. That
 the server library then asks for it is only tested.

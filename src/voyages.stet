@@ -64,12 +64,19 @@ fn change_route(planner: Planner, edit tx: Tx, id: Int, new: NewRoute) {
   voyage = get(edit tx, id)
   voyage.check_is_open()
   if voyage.route == new.route { return }
+  if voyage.route != new.from { fail wrong_route(voyage) }
   tx.must_change(
     "update {access.voyages_for_planner(planner)} set route = {new.route} where id = {id}"
   )
   if voyage.revision is some(revision) {
     rechecks.schedule_for_stow(edit tx, new.route, id, revision)
   }
+}
+
+// A message may be logged. A route's name is safe there, since it's only letters, digits and
+// hyphens.
+fn wrong_route(voyage: Voyage) -> error.Error {
+  error.conflict(error.any_text("The voyage is on the route {voyage.route}."), code: "wrong_route")
 }
 
 // Later forecasts pass it by. Its stows and results stay, and rechecks that are due still run.
