@@ -242,3 +242,35 @@ test "wrong_route names the voyage's route in full, however long that is" {
     expect answer_in(refused) == "409 wrong_route" and refused.text_at("error").contains(longest)
   })
 }
+
+test "a waypoint that was passed on the old route doesn't hide a storm on the new one" {
+  with_server(() => {
+    ann = new_planner("ann")
+    forecast_east_and_south(new_feed())
+    voyage = stowed_voyage(ann, "Aurora", "east")
+    astern = Passage { passed: ["wp1"] }
+    expect put_passage(ann, voyage, 2, astern).status() == 201
+    expect verdict(ann, voyage) == ["passes"]
+    before = ann.get("{voyage}/flags")
+
+    refused = put_route(ann, voyage, "east", "south")
+    expect answer_in(refused) == "409 has_passage"
+    expect refused.text_at("error").contains("Save an empty passage first")
+    expect ann.get("{voyage}/flags").body == before.body and stored_rechecks() == ["1/1@1", "1/2@1"]
+
+    expect put_passage(ann, voyage, 3, Passage {}).status() == 201
+    expect put_route(ann, voyage, "east", "south").status() == 204
+    expect verdict(ann, voyage) == flagged_at_wp1
+    expect ann.get("{voyage}/advice").int_at("waypoints.size") == 2
+
+    // Now it's the south's wp1 that's passed.
+    expect put_passage(ann, voyage, 4, astern).status() == 201
+    expect verdict(ann, voyage) == ["passes"]
+    (seen, rechecks) = (ann.get("{voyage}/flags"), stored_rechecks())
+    whole = ann.get("/rechecks/{seen.int_at("flags.recheck.id")}")
+    expect whole.int_at("stacks.0.corner_post_kn") == 397
+
+    expect put_route(ann, voyage, "east", "south").status() == 204
+    expect ann.get("{voyage}/flags").body == seen.body and stored_rechecks() == rechecks
+  })
+}
