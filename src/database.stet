@@ -242,5 +242,17 @@ pub Migrations is db.Schema {
     // An older build could pass a voyage on a result from the route that it left, so it mustn't
     // start.
     db_rules.drop("voyage_keeps_its_route").block_rollback(),
+
+    // Nothing tells whether a name is the same place on two routes.
+    db_rules.on_update(
+      "passage_stays_on_its_route",
+      "voyage",
+      """
+        new.route = old.route or not exists (
+          select 1 from stow
+          where voyage_id = new.id and revision = new.revision
+            and jsonb_path_exists(plan, '$.passage.*[*]'))
+        """,
+    ),
   ]
 }

@@ -148,6 +148,38 @@ test "the database refuses a change of route that isn't checked under that route
   })
 }
 
+test "the database refuses a change of route while the latest stow's passage names a waypoint" {
+  (passage, is_refused): (Str, Bool) = each(
+    (`{"passed":["wp1"]}`, true),
+    (`{"passed":[],"orders":[{"waypoint":"wp1","speed_knots":18,"turn_deg":30}]}`, true),
+    (`{"passed":[],"orders":[]}`, false),
+    (`{}`, false),
+  )
+
+  with_rows(() => {
+    plan = "\{\"passage\":{passage}}"
+    expect refusal([
+      "insert into stow (voyage_id, revision, plan) values (2, 2, {plan}::text::jsonb)",
+      "update voyage set revision = 2 where id = 2",
+    ]) is none
+
+    to_indian: Statement = "update voyage set route = 'indian' where id = 2"
+    if is_refused {
+      expect_refused("passage_stays_on_its_route", [to_indian])
+    } else {
+      expect refusal([to_indian]) is none
+    }
+
+    // Neither another voyage's passage nor an earlier revision's counts.
+    expect refusal(["update voyage set route = 'indian' where id = 1"]) is none
+    expect refusal([
+      "insert into stow (voyage_id, revision, plan) values (2, 3, 'null')",
+      "update voyage set revision = 3 where id = 2",
+      to_indian,
+    ]) is none
+  })
+}
+
 test "the database doesn't take a recheck on the route that a voyage left for one on its own" {
   with_rows(() => {
     expect refusal(["update voyage set route = 'indian' where id = 1"]) is none

@@ -32,13 +32,14 @@ pub table Sea | height_m: F64 {
 pub type Load = light | tall | overweight
 
 // What a stow's passage says of a forecast's one point. Turning there saves row 2. Having passed it
-// doesn't, since no other point would be left.
-pub type Course = turned | passed
+// doesn't, since no other point would be left. One that's cleared names no waypoint.
+pub type Course = turned | passed | cleared
 
 fn Course.passage(self) -> Passage {
   match self {
     :turned => Passage { orders: [order("dateline", 18.0, 30)] }
     :passed => Passage { passed: ["dateline"] }
+    :cleared => Passage {}
   }
 }
 
@@ -160,6 +161,7 @@ fn Model.change_route(edit self, voyage: Voyage, from: Route, route: Route) -> T
   if @closed.has(voyage) { return "409 voyage_closed" }
   if @route(voyage) == route { return "204" }
   if @route(voyage) != from { return "409 wrong_route" }
+  if @latest_stow(voyage)?.course is some(:turned | :passed) { return "409 has_passage" }
   @changed_routes[voyage] = route
   if @latest_stow(voyage) is some(stow) and @newest_forecast(route) is some(forecast) {
     @rechecks.push_unique(Recheck { stow, forecast })
@@ -430,6 +432,7 @@ test "a voyage that leaves a route and comes back is checked once under its newe
     :forecast(:suez, 4, :gale),
     :stow_next(:aurora, :overweight),
     :passage_next(:aurora, :turned),
+    :passage_next(:aurora, :cleared),
     :pass_time(:long),
     :close(:aurora),
     :crash,
@@ -460,6 +463,28 @@ test "a voyage only leaves the route that a change names, wherever it has got to
     :forecast(:indian, 1, :gale),
     :reroute(:aurora, :indian),
     :reroute_from(:aurora, each(Route.all), each(Route.all)),
+  ])
+}
+
+test "only the passage of a voyage's own latest stow keeps it on its route" {
+  afterward: Step = each(
+    :settle,
+    :passage_next(:aurora, :cleared),
+    :stow_next(:aurora, :tall),
+    :passage_next(:borealis, :turned),
+    :close(:aurora),
+  )
+
+  compare([
+    :stow_next(:aurora, :tall),
+    :stow_next(:borealis, :tall),
+    :forecast(:pacific, 1, :calm),
+    :forecast(:suez, 1, :gale),
+    :passage_next(:aurora, each(Course.all)),
+    afterward,
+    :reroute_from(:aurora, :indian, :suez),
+    :reroute_from(:aurora, :indian, :pacific),
+    :reroute(:aurora, :suez),
   ])
 }
 

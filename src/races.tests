@@ -117,3 +117,7 @@ test "two changes of route race each other and a new version" {
 test "of two changes that race to leave one route, just one is made" {
   race([:reroute(:aurora, :pacific, :suez), :reroute(:aurora, :pacific, :indian)])
 }
+
+test "a change of route races a passage" {
+  race([:passage(:aurora, 2, :passed), :reroute(:aurora, :pacific, :suez)])
+}
