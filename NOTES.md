@@ -1,7 +1,9 @@
 # Notes
 
 ## Open questions about the spec
-None.
+- Should a passage name its route? One that's meant for the old route, and arrives just after a colleague's
+  change, is saved and applies to the new one, where it can hide a storm. The ticket on `has_passage` says
+  that it gets 201, so it does, and README.md warns of it.
 
 ## Rules that must always hold
 1. Each stow is rechecked exactly once per forecast version, even after retries or a replica's crash.
@@ -22,7 +24,8 @@ None.
 11. No point of a forecast is left out of a recheck unless that stow's passage lists it as passed.
 12. Changing a voyage's route alters no stow, and no other voyage.
 13. A closed voyage's route never changes.
-14. A voyage's route changes only from the route that the planner named, even when requests overlap.
+14. A voyage's route changes only from the route that the planner named, and never while its passage
+    names a waypoint, even when requests overlap.
 
 ## Other rules
 - All planners share all voyages. An admin is a planner too. Admins come only from `ADMIN_NAME` and

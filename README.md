@@ -113,17 +113,23 @@ gets 400, so take those waypoints off `passed` to give them orders. Take them al
 the advice, since any that are left on then stop counting.
 
 ## Changing a voyage's route
-If the route was misspelled, or the ship is sent another way, name the route that it leaves and the new one:
+If the route was misspelled, or the ship is sent another way, it takes up to three steps. Nothing tells
+whether a waypoint's name is the same place on two routes, so a passage can't be taken along.
+
+1. If the latest stow's passage names any waypoint, as passed or ordered, save an empty passage.
+2. Change the route, naming the one that the voyage leaves.
+3. Look at its flags and advice there, and save a passage for the new route if it needs one.
 
 ```sh
+curl -s -X PUT $url/voyages/$id/passages/3 -H "$planner" --json '{}'
 curl -s -X PUT $url/voyages/$id/route -H "$planner" --json '{"from": "north-pacific", "route": "south-pacific"}'
 ```
 
-The voyage keeps its id, name, stows, passage and rechecks. Its standing, flags and advice go by the new
-route's forecasts, beginning with the newest one that's already there. The passage applies to any of the
-new route's waypoints that it names, so send a new one if its `passed` or its orders no longer hold.
+The voyage keeps its id, name, stows and rechecks. Its standing, flags and advice go by the new
+route's forecasts, beginning with the newest one that's already there. A passage applies to whichever
+route the voyage is on when it arrives, so if a colleague may be changing that, look at the route afterward.
 
-The first of these that applies is the answer, and only the last changes anything:
+The first of these that applies is the answer to a change, and only the last changes anything:
 
 | Answer | When |
 |-|-|
@@ -131,6 +137,7 @@ The first of these that applies is the answer, and only the last changes anythin
 | 404, or 409 `voyage_closed` | The voyage is unknown, or closed |
 | 204 | It's already on `route` |
 | 409 `wrong_route` | It isn't on `from`. The message names the route that it's on |
+| 409 `has_passage` | Its latest stow's passage names a waypoint |
 | 204 | Otherwise |
 
 So a request that's sent again late doesn't undo a colleague's change. **But if the voyage has since gone
@@ -213,7 +220,7 @@ the server library then asks for it is only tested.
 - A stow has at most one recheck for each version of each route. A forecast is only saved with a recheck
   for the latest stow of each open voyage on its route, and a stow with one for its route's newest forecast.
 - A stowed voyage's route is only changed if its latest stow has a recheck for the new route's newest
-  forecast, or that route has none.
+  forecast, or that route has none. It's never changed while that stow's passage names a waypoint.
 - A recheck is only added for an open voyage's latest stow, under a forecast for its own route.
 - A stow, a forecast or a recheck is never deleted. Nor is it altered, but to save a recheck's result,
   once. So no result replaces another.

@@ -20,8 +20,10 @@ fn set_up_planner(name: Str) -> Customer {
   _ = put_stow(planner, voyage, 1, Plan { ..stow, passage })
   _ = scenes.put_passage(planner, voyage, 2, passage)
   _ = post_forecast(feed, 1, 9.0, name)
-  _ = scenes.put_route(planner, voyage, name, "indian")
+  _ = scenes.put_passage(planner, voyage, 3, Passage {})
+  expect scenes.put_route(planner, voyage, name, "indian").status() == 204
   _ = scenes.put_route(planner, voyage, "indian", name)
+  _ = scenes.put_passage(planner, voyage, 4, passage)
   wait_for_rechecks()
 
   password = scenes.password_of("{name}2")

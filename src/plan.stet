@@ -101,9 +101,16 @@ pub data Passage { passed: Passed? = none, orders: Orders? = none }
 
 pub Passage is Json
 
+pub fn Passage.names_a_waypoint(self) -> Bool { not waypoints_in(@passed, @orders).is_empty() }
+
 fn names_each_once(passed: Passed?, orders: Orders?) -> Bool {
+  named = waypoints_in(passed, orders)
+  Set.of(named).size == named.size
+}
+
+fn waypoints_in(passed: Passed?, orders: Orders?) -> List<Label> {
   var named = List<Label>()
   if passed is some(waypoints) { named.extend(waypoints) }
   if orders is some(given) { named.extend(given.map(order => order.waypoint)) }
-  Set.of(named).size == named.size
+  named
 }

@@ -88,22 +88,6 @@ test "a voyage that's sent another way keeps its history, and leaves the other v
   })
 }
 
-test "a voyage takes its passage to the new route" {
-  with_server(() => {
-    (ann, feed) = (new_planner("ann"), new_feed())
-    _ = forecast(feed, "north-pacific", 1, storm)
-    voyage = stowed_voyage(ann, "Aurora", "north-pacfic")
-    passage = Passage { orders: [order("aleutians", 18.0, 30)] }
-    expect put_passage(ann, voyage, 2, passage).status() == 201
-
-    expect put_route(ann, voyage, "north-pacfic", "north-pacific").status() == 204
-    expect verdict(ann, voyage) == ["passes"]
-    seen = ann.get("{voyage}/flags")
-    expect seen.int_at("voyage.revision") == 2
-    expect seen.json_at("flags.passage") == json.encode(passage)
-  })
-}
-
 test "a route can be changed before there's a stow, or to one that has no forecast yet" {
   with_server(() => {
     (ann, feed) = (new_planner("ann"), new_feed())
@@ -232,6 +216,9 @@ test "a change of route that's sent again late, with no key, doesn't undo a coll
     expect answer_in(late) == "409 wrong_route" and late.text_at("error").contains("south")
     expect ann.get("{voyage}/flags").text_at("voyage.route") == "south"
     expect put_route(bo, voyage, "east", "south").status() == 204
+
+    expect put_passage(bo, voyage, 2, Passage { passed: ["wp2"] }).status() == 201
+    expect answer_in(put_route(ann, voyage, "indian", "east")) == "409 wrong_route"
   })
 }
 
@@ -272,5 +259,31 @@ test "a waypoint that was passed on the old route doesn't hide a storm on the ne
 
     expect put_route(ann, voyage, "east", "south").status() == 204
     expect ann.get("{voyage}/flags").body == seen.body and stored_rechecks() == rechecks
+  })
+}
+
+test "a passage that names any waypoint stops a change of route, however it was saved" {
+  (passage, answer): (Passage, Str) = each(
+    (Passage { orders: [order("wp1", 18.0, 30)] }, "409 has_passage"),
+    (Passage { passed: [], orders: [order("nowhere", 18.0, 0)] }, "409 has_passage"),
+    (Passage { passed: ["nowhere"] }, "409 has_passage"),
+    (Passage { passed: [], orders: [] }, "204"),
+  )
+
+  is_in_a_whole_stow = each(false, true)
+  with_server(() => {
+    ann = new_planner("ann")
+    forecast_east_and_south(new_feed())
+    voyage = stowed_voyage(ann, "Aurora", "east")
+    saved = if is_in_a_whole_stow {
+      put_stow(ann, voyage, 2, readme_plan(passage))
+    } else {
+      put_passage(ann, voyage, 2, passage)
+    }
+
+    expect saved.status() == 201
+    expect answer_in(put_route(ann, voyage, "east", "south")) == answer
+    expect verdict(ann, voyage) == if answer == "204" { flagged_at_wp1 } else { ["passes"] }
+    expect ann.get("{voyage}/flags").json_at("flags.passage") == json.encode(passage)
   })
 }

@@ -1,6 +1,6 @@
 // A voyage is one trip along a route, and is what planners build a stow for.
 import error
-import json { Json }
+import json { AsText, Json }
 import sql { Row }
 import server/db { Tx }
 import server/http { Created }
@@ -8,6 +8,7 @@ import server/row_ids { Id }
 import server/verbs { Verbs }
 import ./access { Planner, Voyages }
 import ./names { Label, RouteName }
+import ./plan { Passage }
 import ./rechecks
 
 pub fn add_routes(edit router: http.Router<Text>) {
@@ -65,6 +66,8 @@ fn change_route(planner: Planner, edit tx: Tx, id: Int, new: NewRoute) {
   voyage.check_is_open()
   if voyage.route == new.route { return }
   if voyage.route != new.from { fail wrong_route(voyage) }
+  if voyage.revision is some(revision) { check_names_no_waypoint(edit tx, id, revision) }
+
   tx.must_change(
     "update {access.voyages_for_planner(planner)} set route = {new.route} where id = {id}"
   )
@@ -77,6 +80,22 @@ fn change_route(planner: Planner, edit tx: Tx, id: Int, new: NewRoute) {
 // hyphens.
 fn wrong_route(voyage: Voyage) -> error.Error {
   error.conflict(error.any_text("The voyage is on the route {voyage.route}."), code: "wrong_route")
+}
+
+// A waypoint of that name on the new route might be another place.
+fn check_names_no_waypoint(edit tx: Tx, voyage_id: Int, revision: Int) {
+  passage = tx.one<AsText<Passage>>("""
+    select plan -> 'passage' from {access.stows()}
+    where voyage_id = {voyage_id} and revision = {revision} and plan -> 'passage' is not null
+    """)
+    else return
+
+  if passage.value.names_a_waypoint() {
+    fail error.conflict(
+      "The voyage's passage names a waypoint. Save an empty passage first.",
+      code: "has_passage",
+    )
+  }
 }
 
 // Later forecasts pass it by. Its stows and results stay, and rechecks that are due still run.

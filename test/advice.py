@@ -1,5 +1,6 @@
 #!/usr/bin/env python3
 """Times advice on the built program, follows it at the largest size, and lets it run out of time."""
+import json
 import os
 import signal
 import time
@@ -87,6 +88,14 @@ def main():
     assert standing(largest) == "passes"
     assert get(f"{largest}/flags")["flags"]["passage"] == passage
     assert get(f"{largest}/stows/2") == hard_plan(100) | {"passage": passage}
+
+    # That passage keeps it on its route.
+    change = {"from": "largest", "route": "usual"}
+    try:
+        refusal = call(PORT, "PUT", f"{largest}/route", admin, change)
+    except urllib.error.HTTPError as error:
+        refusal = error.code, json.load(error)["code"]
+    assert refusal == (409, "has_passage"), refusal
 
     # No stow takes 30 seconds on an idle machine, so the program is paused in the middle of one.
     with ThreadPoolExecutor(1) as pool:
