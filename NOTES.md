@@ -37,8 +37,6 @@
   and green water.
 - Every stack is treated as standing free on deck. Cell guides aren't modelled, and a stow is refused
   if a stack's foot is below the waterline.
-- A wave's heading is measured from the ship's course, so a feed that has compass bearings has to
-  convert them.
 - A forecast affects the latest stow of each open voyage on its route. Every point of it counts,
   but those that the stow's passage lists as passed. If that would leave none, they all count.
 - At an ordered waypoint, the order's speed replaces the ship's, and its turn is subtracted from the

@@ -66,8 +66,13 @@ That prints the feed's receipt, the voyage's standing, and the forces and the li
 
 A stack's place is in metres forward of midships, to starboard of the centreline and above the
 waterline. A lashing is a crossed pair of rods at each end of the stack, which hold the top of the box
-in its `tier`. A wave's height is the significant one, and its heading is 0 from astern and 180 from
-ahead. src/plan.stet and src/sea.stet have each number's range.
+in its `tier`. A wave's height is the significant one. src/plan.stet and src/sea.stet have each number's range.
+
+**A wave's heading is 0 from astern, 90 from port, 180 from ahead and 270 from starboard.** A feed that
+swaps the sides gets the ship advised to turn the wrong way, and shown a pass for it. To convert, take the
+compass bearing that the waves come from, plus 180, less the ship's course, modulo 360. So for a ship that
+steers 090, waves from 000 have a heading of 90, and waves from 180 have 270. Use the course before any
+ordered turn, since the service allows for that itself.
 
 Lift is the pull on the twistlock at the corner that a stack tips away from. Its limit is 250 kN,
 unless the stack's `limits` give a `lift_kn`, from 1 to 10,000.

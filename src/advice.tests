@@ -44,6 +44,30 @@ test "advice saves nothing, and following it clears the flag" {
   })
 }
 
+test "a ship that steers east is advised to turn away from a storm's waves, from either side" {
+  with_server(() => {
+    (ann, feed) = (new_planner("ann"), new_feed())
+    voyage = new_voyage(ann, "Aurora")
+    _ = put_stow(ann, voyage, 1, readme_plan())
+
+    // From the north is from port, and from the south is from starboard.
+    for (version, bearing, heading, turn) in [(1, 0, 90.0, 30), (2, 180, 270.0, -30)] {
+      expect samples.heading_of(bearing, course_deg: 90) == heading
+      post_points(feed, version, [samples.point(9.0, 12.0, heading)])
+      expect ann.get("{voyage}/advice").json_at("waypoints.0.best")
+        == "\{\"speed_knots\":18,\"turn_deg\":{turn}}"
+
+      _ = put_passage(ann, voyage, version + 1, Passage { orders: [order("dateline", 18.0, turn)] })
+      expect verdict(ann, voyage) == ["passes"]
+      recheck = ann.get("{voyage}/flags").int_at("flags.recheck.id")
+      expect ann.get("/rechecks/{recheck}").int_at("stacks.0.corner_post_kn") == 846
+    }
+
+    _ = put_passage(ann, voyage, 4, Passage { orders: [order("dateline", 18.0, 30)] })
+    expect verdict(ann, voyage) == ["flagged", "corner_post 945 dateline", "lift 268 dateline"]
+  })
+}
+
 test "once every point is passed, advice is followed by taking its waypoints off `passed`" {
   with_server(() => {
     ann = new_planner("ann")

@@ -61,6 +61,18 @@ test "a turn gives a heading that points the same way" (heading: Heading, turn: 
   expect is_near(found.sin(), expected.sin()) and is_near(found.cos(), expected.cos())
 }
 
+type Compass = Int where 0 <= it < 360
+
+test "an ordered turn meets the waves as a ship does that steers that much further to starboard" (
+  bearing: Compass,
+  course: Compass,
+  turn: Turn,
+) {
+  ordered = turned(samples.heading_of(bearing, course), turn).to_radians()
+  steered = samples.heading_of(bearing, course + turn).to_radians()
+  expect is_near(ordered.sin(), steered.sin()) and is_near(ordered.cos(), steered.cos())
+}
+
 test "a point with no order is met as if there were no passage" (ship: Ship, one: Point) {
   passage = Passage { orders: [order("elsewhere", 3.0, 45)] }
   point = Point { ..one, waypoint: "here" }

@@ -59,6 +59,11 @@ pub fn point(height_m: WaveHeight, period_s: WavePeriod, heading_deg: Heading) -
   }
 }
 
+// README.md's conversion, for waves that come from a compass bearing.
+pub fn heading_of(bearing_deg: Int, course_deg: Int) -> Heading {
+  F64((bearing_deg + 180 - course_deg).floor_mod(360))
+}
+
 // README.md's stack is flagged at the first two, unless the ship slows or turns.
 pub fn three_points() -> List<Point> {
   [

@@ -7,7 +7,8 @@ pub type WavePeriod = F64 where 1.0 <= it <= 30.0
 pub type Heading = F64 where 0.0 <= it <= 360.0
 
 // The height is the significant one. The heading is the waves' direction of travel, measured from
-// the ship's course, so 0 is a following sea, 90 a beam sea and 180 a head sea.
+// the ship's course, clockwise. So 0 is a sea from astern, 90 from port, 180 from ahead and 270
+// from starboard.
 pub data Point {
   waypoint: Label,
   wave_height_m: WaveHeight,
