@@ -68,6 +68,18 @@ pub fn post_forecast(
   feed.post("/forecasts", forecast_json(version, height_m, route))
 }
 
+// `issued_at` is JSON, and may be of any kind.
+pub fn post_issued(
+  feed: TestClient,
+  version: Int,
+  height_m: F64,
+  issued_at: Str,
+  route: Str = "pacific",
+) -> Reply {
+  rest = forecast_json(version, height_m, route).trim_prefix("\{")
+  feed.post("/forecasts", "\{\"issued_at\":{issued_at},{rest}")
+}
+
 pub fn post_points(feed: TestClient, version: Int, points: [Point], route: Str = "pacific") {
   body = json.object().put("route", route).put("version", version).put("points", points)
   expect feed.post("/forecasts", body.finish()).status() == 201

@@ -1,10 +1,12 @@
 // A pass lasts only while its forecast is fresh.
+import json
 import server/scenarios { TestClient, move_clock, run_command, start, wait }
 import server/test_db
 import ./main
 import ./samples { plan_of, readme_stack }
 import ./scenes {
-  new_feed, new_planner, new_voyage, post_forecast, put_stow, wait_for_rechecks, with_server,
+  new_feed, new_planner, new_voyage, post_forecast, post_issued, put_stow, wait_for_rechecks,
+  with_server,
 }
 
 with scenarios
@@ -69,6 +71,35 @@ fn expect_stale_under_5(planner: TestClient, voyage: Str, received_at: Str) {
   expect shown(planner, voyage, "newest_received_at") == received_at
   seen = planner.get("{voyage}/flags")
   expect seen.int_at("flags.forecast.version") == 5 and seen.int_at("flags.stacks.size") == 0
+}
+
+test "an old forecast that's delivered late gives no fresh pass" {
+  with_server(() => {
+    (ann, feed) = (new_planner("ann"), new_feed())
+    voyage = stowed_voyage(ann)
+    old_time = json.encode(Clock.now() - 25h)
+    expect post_issued(feed, 1, 1.0, old_time).status() == 201
+    wait_for_rechecks()
+    expect shown(ann, voyage, "standing") == "stale"
+    expect ann.get("{voyage}/advice").json_at("is_stale") == "true"
+    expect json.encode(shown(ann, voyage, "newest_issued_at")) == old_time
+    expect ann.get("{voyage}/flags").json_at("flags.forecast.issued_at") == old_time
+
+    // The highest version decides, whenever it was issued.
+    later_ones = [
+      (3, 1.0, 23h, "passes"),
+      (4, 1.0, 25h, "stale"),
+      (2, 1.0, 0s, "stale"),
+      (5, 9.0, 25h, "flagged"),
+    ]
+
+    for (version, height_m, age, standing) in later_ones {
+      expect post_issued(feed, version, height_m, json.encode(Clock.now() - age)).status() == 201
+      wait_for_rechecks()
+      expect shown(ann, voyage, "standing") == standing
+      expect ann.get("{voyage}/advice").json_at("is_stale") == "{standing != "passes"}"
+    }
+  })
 }
 
 test "a voyage that has no forecast, or is flagged, stays so past the allowed age" {
