@@ -254,5 +254,10 @@ pub Migrations is db.Schema {
             and jsonb_path_exists(plan, '$.passage.*[*]'))
         """,
     ),
+
+    // An older build would pass a voyage on a forecast that was issued too long ago, so it mustn't
+    // start.
+    db.step("add_issued_at", "alter table forecast add column issued_at timestamptz")
+      .block_rollback(),
   ]
 }

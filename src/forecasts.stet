@@ -1,6 +1,8 @@
 // The shore feed posts each version of a route's forecast, and numbers the versions itself.
 import error
 import json { AsText, Json }
+import sql { Row }
+import time
 import server/db { Tx }
 import server/http { Response, SignedIn }
 import server/row
@@ -20,7 +22,24 @@ pub fn add_routes(edit router: http.Router<Text>) {
 // The largest is the last whole number that any JSON reader keeps exact.
 type Version = Int where 1 <= it < 1 << 53
 
-data NewForecast is Json { route: RouteName, version: Version, points: Points }
+type TimeText = Text
+  where is_rfc_3339(it), "must be an RFC 3339 time with its offset, such as 2027-01-07T06:00:00Z"
+
+// The library would also take a space for the T, and an offset that has no colon.
+fn is_rfc_3339(text: Str) -> Bool {
+  time.parse(text) is not none
+    and text.get(10) is some('T' | 't')
+    and (text.get(text.size - 1) is some('Z' | 'z') or text.get(text.size - 3) is some(':'))
+}
+
+data NewForecast is Json {
+  route: RouteName,
+  version: Version,
+  issued_at: TimeText? = none,
+  points: Points,
+}
+
+fn NewForecast.issue_time(self) -> Moment? { time.parse(try @issued_at) }
 
 // `newest_version` tells the feed when what it sent was already out of date.
 data Receipt is Json { version: Int, newest_version: Int, rechecks_scheduled: Int }
@@ -28,8 +47,8 @@ data Receipt is Json { version: Int, newest_version: Int, rechecks_scheduled: In
 fn post_forecast(caller: SignedIn<Text>, edit tx: Tx, new: NewForecast) -> Response {
   forecasts = access.forecasts_for_feed(access.admit_feed(edit tx, caller))
   added_id = tx.execute_one<Int>("""
-    insert into {forecasts} (route, version, points)
-    values ({new.route}, {new.version}, {AsText(new.points)})
+    insert into {forecasts} (route, version, issued_at, points)
+    values ({new.route}, {new.version}, {new.issue_time()}, {AsText(new.points)})
     on conflict (route, version) do nothing returning id
     """)
 
@@ -49,14 +68,17 @@ fn post_forecast(caller: SignedIn<Text>, edit tx: Tx, new: NewForecast) -> Respo
   http.json(if is_new { 201 } else { 200 }, json.encode(receipt))
 }
 
+data Posted is Row { issued_at: Moment?, points: AsText<Points> }
+
 fn check_is_repeat(edit tx: Tx, new: NewForecast) {
-  stored = row.required(tx.one<AsText<Points>>("""
-    select points from {access.forecasts()} where route = {new.route} and version = {new.version}
+  stored = row.required(tx.one<Posted>("""
+    select issued_at, points from {access.forecasts()}
+    where route = {new.route} and version = {new.version}
     """))
 
-  if stored.value != new.points {
+  if stored.points.value != new.points or stored.issued_at != new.issue_time() {
     fail error.conflict(
-      "That version was already posted, with other points.",
+      "That version was already posted, with other points or another issued_at.",
       code: "version_taken",
     )
   }

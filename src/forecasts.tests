@@ -1,6 +1,12 @@
+import json
 import server/scenarios { anonymous }
 import server/test_db
-import ./scenes { forecast_json, logged_in, new_feed, new_planner, point_json, with_server }
+import ./database
+import ./main
+import ./samples
+import ./scenes {
+  answer_in, forecast_json, logged_in, new_feed, new_planner, point_json, post_issued, with_server,
+}
 
 with scenarios
 
@@ -54,5 +60,94 @@ test "a forecast that makes no sense is refused" {
 
     for bad in bad_ones { expect feed.post("/forecasts", bad).status() == 400 }
     expect feed.post("/forecasts", good).status() == 201
+  })
+}
+
+test "a repeat has to give the same issued_at, in any offset, or none if the first gave none" {
+  with_server(() => {
+    feed = new_feed()
+    expect post_issued(feed, 1, 2.0, `"2027-01-07T06:00:00Z"`).status() == 201
+    for same in [
+      `"2027-01-07T06:00:00Z"`,
+      `"2027-01-07T15:00:00+09:00"`,
+      `"2027-01-07t06:00:00.0z"`,
+    ] {
+      expect post_issued(feed, 1, 2.0, same).status() == 200
+    }
+
+    for other in [`"2027-01-07T07:00:00Z"`, `"2027-01-07T06:00:00.000001Z"`, "null"] {
+      expect answer_in(post_issued(feed, 1, 2.0, other)) == "409 version_taken"
+    }
+
+    expect answer_in(scenes.post_forecast(feed, 1, 2.0)) == "409 version_taken"
+    expect answer_in(post_issued(feed, 1, 3.0, `"2027-01-07T06:00:00Z"`)) == "409 version_taken"
+
+    expect scenes.post_forecast(feed, 2, 2.0).status() == 201
+    expect post_issued(feed, 2, 2.0, "null").status() == 200
+    expect answer_in(post_issued(feed, 2, 2.0, `"2027-01-07T06:00:00Z"`)) == "409 version_taken"
+  })
+}
+
+test "an issued_at that isn't an RFC 3339 time with its offset is refused, by name" {
+  with_server(() => {
+    feed = new_feed()
+    bad_ones = [
+      `"yesterday"`,
+      `""`,
+      `"2027-01-07"`,
+      `"2027-01-07T06:00:00"`,
+      `"2027-01-07 06:00:00Z"`,
+      `"2027-01-07T15:00:00+09"`,
+      `"2027-01-07T15:00:00+0900"`,
+      `"2027-02-30T06:00:00Z"`,
+      `"9999-12-31T23:59:59-01:00"`,
+      `1799301600`,
+      `false`,
+    ]
+
+    for bad in bad_ones {
+      refused = post_issued(feed, 1, 2.0, bad)
+      expect refused.status() == 400 and refused.text_at("field") == "issued_at"
+    }
+
+    expect test_db.rows("select id from forecast").is_empty()
+  })
+}
+
+test "an issued_at at the ends of its range, or finer than the database's, is shown and known again" {
+  (sent, shown): (Str, Str) = each(
+    ("0000-01-01T00:00:00Z", "0000-01-01T00:00:00.000Z"),
+    ("9999-12-31T23:59:59.999999999Z", "9999-12-31T23:59:59.999999Z"),
+    ("1969-12-31T19:29:59.1234567-04:30", "1969-12-31T23:59:59.123456Z"),
+    ("2016-12-31T23:59:60Z", "2017-01-01T00:00:00.000Z"),
+  )
+
+  with_server(() => {
+    (ann, feed) = (new_planner("ann"), new_feed())
+    voyage = scenes.new_voyage(ann, "Aurora")
+    for status in [201, 200] {
+      expect post_issued(feed, 1, 2.0, json.quote(sent)).status() == status
+    }
+
+    expect ann.get("{voyage}/flags").text_at("newest_issued_at") == shown
+  })
+}
+
+test "a forecast from before issued_at reads back with none, and may be sent again as it was" {
+  rows: Sql = `
+    insert into voyage (name, route) values ('Aurora', 'pacific');
+    insert into forecast (route, version, points) values ('pacific', 1,
+      '[{"waypoint":"dateline","wave_height_m":2,"wave_period_s":12,"wave_heading_deg":90}]')
+    `
+
+  first_release = database.Migrations.steps[..13]
+  test_db.run(main.main, first_release, settings: scenes.settings, inserts: [rows], () => {
+    ann = new_planner("ann")
+    _ = scenes.put_stow(ann, "/voyages/1", 1, samples.readme_plan())
+    scenes.wait_for_rechecks()
+    seen = ann.get("/voyages/1/flags")
+    expect seen.text_at("standing") == "passes" and seen.json_at("newest_issued_at") == "null"
+    expect seen.json_at("flags.forecast.issued_at") == "null"
+    expect scenes.post_forecast(new_feed(), 1, 2.0).status() == 200
   })
 }

@@ -51,6 +51,7 @@ data Progress is Row {
   voyage: Voyage,
   read_at: Moment,
   newest_version: Int?,
+  newest_issued_at: Moment?,
   newest_received_at: Moment?,
   recheck_id: Int?,
   checked_version: Int?,
@@ -63,9 +64,11 @@ fn progress() -> sql.Rows<Progress> {
   """
     select voyage.*, latest.id as recheck_id, latest.version as checked_version,
       latest.flagged_count, newest.version as newest_version,
-      newest.received_at as newest_received_at, now() as read_at
+      newest.issued_at as newest_issued_at, newest.received_at as newest_received_at,
+      now() as read_at
     from {access.voyages()} left join lateral (
-      select version, received_at from {access.forecasts()} where forecast.route = voyage.route
+      select version, issued_at, received_at from {access.forecasts()}
+      where forecast.route = voyage.route
       order by version desc limit 1) newest on true
     left join lateral (
       select id, version, flagged_count from {access.rechecks()}
@@ -79,6 +82,7 @@ data Status {
   voyage: Voyage,
   standing: Standing,
   newest_version: Int?,
+  newest_issued_at: Moment?,
   newest_received_at: Moment?,
 }
 
@@ -102,6 +106,7 @@ spec fn Status.is_true_of(self, found: Progress, max_age: Duration) -> Bool {
   is_clear = found.is_up_to_date() and found.flagged_count == some(0)
   identical(@voyage, found.voyage)
     and @newest_version == found.newest_version
+    and @newest_issued_at == found.newest_issued_at
     and @newest_received_at == found.newest_received_at
     and (@standing == :passes) == (is_clear and found.is_within(max_age))
     and (@standing == :stale) == (is_clear and not found.is_within(max_age))
@@ -123,6 +128,7 @@ fn Progress.status(self, max_age: Duration) -> Status {
     voyage: @voyage,
     standing: standing.of(facts, max_age),
     newest_version: @newest_version,
+    newest_issued_at: @newest_issued_at,
     newest_received_at: @newest_received_at,
   }
 }
@@ -214,7 +220,8 @@ fn list_rechecks(_: Planner, edit tx: Tx, id: Int, paging: Paging) -> Page<Reche
   )
 }
 
-data Forecast is Json { route: Text, version: Int, received_at: Moment, points: Points }
+data Forecast { route: Text, version: Int, issued_at: Moment?, received_at: Moment, points: Points }
+Forecast is Json { writes_null = true }
 
 // The forecast is whole, as the feed sent it, whatever the stow's passage made of it.
 data Outcome { recheck: Recheck, forecast: Forecast, passage: Passage?, stacks: List<StackReport>? }
@@ -222,6 +229,7 @@ Outcome is Json { writes_null = true }
 
 data StoredOutcome is Row {
   recheck: Recheck,
+  issued_at: Moment?,
   received_at: Moment,
   points: AsText<Points>,
   passage: AsText<Passage>?,
@@ -241,9 +249,9 @@ fn outcome_of(edit tx: Tx, recheck_id: Int) -> Outcome {
     }
   }
 
-  StoredOutcome { recheck, received_at, points, passage, stacks } = error.found(
+  StoredOutcome { recheck, issued_at, received_at, points, passage, stacks } = error.found(
     tx.one<StoredOutcome>("""
-      select recheck.*, received_at, points, plan -> 'passage' as passage
+      select recheck.*, issued_at, received_at, points, plan -> 'passage' as passage
       from {access.rechecks()} join {access.forecasts()} using (route, version)
         join {access.stows()} using (voyage_id, revision)
       where recheck.id = {recheck_id}
@@ -253,6 +261,7 @@ fn outcome_of(edit tx: Tx, recheck_id: Int) -> Outcome {
   forecast = Forecast {
     route: recheck.route,
     version: recheck.version,
+    issued_at,
     received_at,
     points: points.value,
   }
