@@ -40,13 +40,26 @@ fn show_advice(_: Planner, request: http.Request, id: Int) -> Advice {
       remedies.for_stow(stow, forecast.points.value)
     })
 
-    is_stale = forecast.read_at - forecast.received_at > results.max_forecast_age()
+    is_stale = forecast.is_older_than(results.max_forecast_age())
     Advice { revision, version: forecast.version, is_stale, waypoints }
   })
 }
 
-// Both times are by the database's clock, as a standing's are.
-data Newest is Row { version: Int, points: AsText<Points>, received_at: Moment, read_at: Moment }
+// The last two are by the database's clock, as a standing's are.
+data Newest is Row {
+  version: Int,
+  points: AsText<Points>,
+  issued_at: Moment?,
+  received_at: Moment,
+  read_at: Moment,
+}
+
+fn Newest.is_older_than(self, max_age: Duration) -> Bool {
+  spec was_issued_earlier = @issued_at is some(issued_at) and @read_at - issued_at > max_age
+  claim result == (was_issued_earlier or @read_at - @received_at > max_age)
+
+  @read_at - @received_at > max_age
+}
 
 data Basis { revision: Int, plan_json: Text, forecast: Newest }
 
@@ -55,7 +68,7 @@ fn basis_of(edit tx: Tx, voyage_id: Int) -> Basis {
   voyage.check_is_open()
   revision = voyage.revision else fail voyages.no_stow()
   forecast = tx.one<Newest>("""
-    select version, points, received_at, now() as read_at from {access.forecasts()}
+    select version, points, issued_at, received_at, now() as read_at from {access.forecasts()}
     where route = {voyage.route} order by version desc limit 1
     """)
     else fail error.conflict("The voyage's route has no forecast.", code: "no_forecast")

@@ -1,7 +1,8 @@
 // A plain model of the service, written from NOTES.md, for the server to be compared with. It calls
 // none of the service's code, and knows which stacks fail without working out a force.
 import json
-import server/scenarios { TestClient, kill, move_clock, start }
+import time
+import server/scenarios { Reply, TestClient, kill, move_clock, start }
 import server/test_db
 import ./plan { Passage, Plan }
 import ./samples { lashing, order, plan_of, stack }
@@ -70,10 +71,23 @@ fn plan_for(voyage: Voyage, revision: Int, load: Load) -> Plan {
 
 pub type Version = Int where 1 <= it <= 4
 
+// When a forecast says that it was issued, counting from the start of the scene.
+pub table Issue | time: Duration {
+  long_before   | -30h
+  just_before   | -12h
+  later         | 20h
+}
+
+fn Issue.json(self) -> Text {
+  began = time.parse("2027-03-01T09:00:00Z") else panic("that's a time")
+  json.encode(began + @time)
+}
+
 pub type Request =
   | stow(Voyage, Int, Load)
   | passage(Voyage, Int, Course)
   | forecast(Route, Version, Sea)
+  | dated_forecast(Route, Version, Sea, Issue)
   | reroute(Voyage, from: Route, to: Route)
   | close(Voyage)
 
@@ -82,7 +96,7 @@ pub type Request =
 // `stowed_in` is the revision that its boxes were last sent in.
 data Stow { voyage: Voyage, revision: Int, load: Load, stowed_in: Int, course: Course? = none }
 
-data Forecast { route: Route, version: Int, sea: Sea }
+data Forecast { route: Route, version: Int, sea: Sea, issue: Issue? = none }
 data Recheck { stow: Stow, forecast: Forecast }
 
 pub type Model {
@@ -92,6 +106,7 @@ pub type Model {
   changed_routes: Map<Voyage, Route> = Map(),
   rechecks: List<Recheck> = [],
   quiet_for: Map<Route, Duration> = Map(),  // since each route last got a new highest version
+  elapsed: Duration = 0s,
 }
 
 pub fn Model.new() -> Model { Model {} }
@@ -123,6 +138,9 @@ pub fn Model.answer(edit self, request: Request) -> Text {
       @add_stow(Stow { ..previous, revision, course })
     }
     :forecast(route, version, sea) => @add_forecast(Forecast { route, version, sea })
+    :dated_forecast(route, version, sea, issue) => {
+      @add_forecast(Forecast { route, version, sea, issue })
+    }
     :reroute(voyage, from, route) => @change_route(voyage, from, route)
     :close(voyage) => {
       @closed.push(voyage)
@@ -170,8 +188,13 @@ fn Model.change_route(edit self, voyage: Voyage, from: Route, route: Route) -> T
   "204"
 }
 
-fn Model.let_pass(edit self, time: Duration) {
-  for route in @quiet_for.keys() { @quiet_for[route] += time }
+fn Model.let_pass(edit self, gap: Duration) {
+  for route in @quiet_for.keys() { @quiet_for[route] += gap }
+  @elapsed += gap
+}
+
+fn Model.is_stale(self, newest: Forecast) -> Bool {
+  @quiet_for[newest.route] > 24h or (newest.issue is some(issue) and @elapsed - issue.time > 24h)
 }
 
 // In the form of `stored_rows`.
@@ -198,7 +221,7 @@ fn Model.standing(self, voyage: Voyage) -> Text {
   stow = @latest_stow(voyage) else return "no_stow"
   forecast = @newest_forecast(@route(voyage)) else return "no_forecast"
   if not flagged_rows(stow, forecast.sea).is_empty() { return "flagged" }
-  if @quiet_for[forecast.route] > 24h { "stale" } else { "passes" }
+  if @is_stale(forecast) { "stale" } else { "passes" }
 }
 
 // ## The server
@@ -235,15 +258,21 @@ pub fn Clients.send(self, request: Request) -> Text {
       "{put_passage(@planner, voyage.path(), revision, course.passage()).status()}"
     }
     :forecast(route, version, sea) => {
-      reply = post_forecast(@feed, version, sea.height_m, route.name)
-      if reply.status() >= 300 { return "{reply.status()}" }
-      "{reply.status()} {reply.int_at("rechecks_scheduled")}"
+      receipt_in(post_forecast(@feed, version, sea.height_m, route.name))
+    }
+    :dated_forecast(route, version, sea, issue) => {
+      receipt_in(scenes.post_issued(@feed, version, sea.height_m, issue.json(), route.name))
     }
     :reroute(voyage, from, route) => {
       scenes.answer_in(put_route(@planner, voyage.path(), from.name, route.name))
     }
     :close(voyage) => "{@planner.post("{voyage.path()}/close", "").status()}"
   }
+}
+
+fn receipt_in(reply: Reply) -> Text {
+  if reply.status() >= 300 { return "{reply.status()}" }
+  "{reply.status()} {reply.int_at("rechecks_scheduled")}"
 }
 
 // Waits for the rechecks, and compares all that a planner sees with the model.
@@ -260,7 +289,11 @@ pub fn Clients.expect_settles_as(self, model: Model) {
     expect listed.json_at("items.{at}.voyage") == seen.json_at("voyage")
     received_at = seen.json_at("newest_received_at")
     expect listed.json_at("items.{at}.newest_received_at") == received_at
-    expect (received_at == "null") == (model.newest_forecast(model.route(voyage)) is none)
+    newest = model.newest_forecast(model.route(voyage))
+    expect (received_at == "null") == (newest is none)
+    issued_at = newest?.issue.map(issue => issue.json()) else "null"
+    expect seen.json_at("newest_issued_at") == issued_at
+    expect listed.json_at("items.{at}.newest_issued_at") == issued_at
     Recheck { stow, forecast } = model.shown(voyage) else {
       expect seen.json_at("flags") == "null"
       continue
@@ -272,6 +305,7 @@ pub fn Clients.expect_settles_as(self, model: Model) {
     expect seen.int_at("flags.recheck.flagged_count") == rows.size
     expect seen.text_at("flags.forecast.route") == forecast.route.name
     expect seen.int_at("flags.forecast.version") == forecast.version
+    expect seen.json_at("flags.forecast.issued_at") == issued_at
     expect seen.json_at("flags.forecast.points.0")
       == scenes.point_json("dateline", forecast.sea.height_m)
 
@@ -295,14 +329,15 @@ fn Clients.expect_advice_as(self, model: Model, voyage: Voyage) {
 
   Recheck { stow, forecast } = model.shown(voyage) else panic("it has a stow and a forecast")
   expect advice.int_at("revision") == stow.revision and advice.int_at("version") == forecast.version
-  expect advice.json_at("is_stale") == "{model.quiet_for[forecast.route] > 24h}"
+  expect advice.json_at("is_stale") == "{model.is_stale(forecast)}"
   expect advice.int_at("waypoints.0.flagged_count") == flagged_rows(stow, forecast.sea).size
   expect (advice.json_at("waypoints.0.best") == "null") == (stow.load == :overweight)
 }
 
 // ## Comparing the two
 
-// No sum of these is near 24 hours, so the time that the other steps take can't matter.
+// No sum of these is near 24 hours, or 24 hours after an Issue, so the time that the other steps
+// take can't matter.
 table Gap | time: Duration {
   short   | 13h
   long    | 25h
@@ -315,6 +350,7 @@ type Step =
   | passage_second(Voyage, Course)  // The same goes for this one.
   | advise(Voyage)
   | forecast(Route, Version, Sea)
+  | dated_forecast(Route, Version, Sea, Issue)
   | reroute(Voyage, Route)  // from the route that it's on
   | reroute_from(Voyage, Route, Route)
   | close(Voyage)
@@ -335,6 +371,7 @@ fn compare(steps: [Step]) {
         :passage_next(voyage, course) => :passage(voyage, model.next_revision(voyage), course)
         :passage_second(voyage, course) => :passage(voyage, 2, course)
         :forecast(route, version, sea) => :forecast(route, version, sea)
+        :dated_forecast(route, version, sea, issue) => :dated_forecast(route, version, sea, issue)
         :reroute(voyage, route) => :reroute(voyage, model.route(voyage), route)
         :reroute_from(voyage, from, route) => :reroute(voyage, from, route)
         :close(voyage) => :close(voyage)
@@ -510,5 +547,21 @@ test "only a new highest version on its own route keeps a pass fresh" {
     between,
     :settle,
     :pass_time(:short),
+  ])
+}
+
+test "a forecast goes stale 24 hours after the earlier of its issue and its receipt" {
+  (before, afterward): (Step, Step) = (each(:settle, :pass_time(:long)), :pass_time(each(Gap.all)))
+  compare([
+    :stow_next(:aurora, :light),
+    :stow_next(:borealis, :overweight),
+    :forecast(:pacific, 1, :calm),
+    before,
+    :dated_forecast(:pacific, 3, :calm, each(Issue.all)),
+    :dated_forecast(:pacific, 2, :calm, :later),
+    :advise(:aurora),
+    :settle,
+    afterward,
+    :advise(:aurora),
   ])
 }

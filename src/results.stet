@@ -96,8 +96,11 @@ spec fn Progress.is_up_to_date(self) -> Bool {
     and @newest_received_at is not none
 }
 
+// It was neither received nor issued longer ago than that.
 spec fn Progress.is_within(self, max_age: Duration) -> Bool {
-  @newest_received_at is some(received_at) and @read_at - received_at <= max_age
+  @newest_received_at is some(received_at)
+    and @read_at - received_at <= max_age
+    and not (@newest_issued_at is some(issued_at) and @read_at - issued_at > max_age)
 }
 
 // The voyage passes, or is flagged, just when the newest version's result says so. But a pass is

@@ -102,6 +102,23 @@ test "an old forecast that's delivered late gives no fresh pass" {
   })
 }
 
+test "an issued_at that's ahead of its receipt earns no more time than none does" {
+  is_dated = each(true, false)
+  with_server(() => {
+    start(["FORECAST_MAX_AGE_S=60"])
+    (ann, feed) = (new_planner("ann"), new_feed())
+    voyage = stowed_voyage(ann)
+    issued_at: Text = if is_dated { json.encode(Clock.now() + 1h) } else { "null" }
+    expect post_issued(feed, 1, 1.0, issued_at).status() == 201
+    wait_for_rechecks()
+    expect shown(ann, voyage, "standing") == "passes"
+    expect ann.get("{voyage}/flags").json_at("newest_issued_at") == issued_at
+
+    wait(61s)
+    expect shown(ann, voyage, "standing") == "stale"
+  })
+}
+
 test "a voyage that has no forecast, or is flagged, stays so past the allowed age" {
   with_server(() => {
     start(["FORECAST_MAX_AGE_S=60"])
