@@ -18,7 +18,7 @@
    never looks as if it had passed.
 7. Only the shore feed posts forecasts, and only planners see or change stows.
 8. There's always an admin left, even when two remove each other at once.
-9. No voyage is `passes` on a forecast that's older than the allowed age.
+9. No voyage is `passes` on a forecast that was issued or received longer ago than the allowed age.
 10. If every waypoint of the advice has a `best`, then saving those as the orders, with the same points
     counting, flags no stack under that version.
 11. No point of a forecast is left out of a recheck unless that stow's passage lists it as passed.
@@ -75,6 +75,8 @@
 - Only a new highest version starts a forecast's age again. A repeat, a late lower version, a new
   stow or a change of route doesn't. The age is by the database's clock, and one that equals the allowed
   age still passes.
+- An `issued_at` is kept and compared to the microsecond, and is shown in UTC, where its year has to be from 0
+  to 9999. A space for its `T`, or an offset such as `+0900` or `+09`, gets 400.
 - An empty `FORECAST_MAX_AGE_S` stops the service from starting. A whole number may be written as
   `60.0` or `6e1`.
 - While a newer forecast is being checked, the last result on that route stays in view, under `rechecking`.

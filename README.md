@@ -13,7 +13,7 @@ society has approved it.** NOTES.md says what it leaves out.
 ## Running it
 Build it with `stet release`, which writes out/main. It needs Postgres 14 or later, and makes its own
 tables and its first admin. It listens on 127.0.0.1:8080, unless you set `HOST` or `PORT`. Set `HOSTS`
-to the names that clients call it by. A pass lasts for 24 hours after its forecast arrives, unless you
+to the names that clients call it by. A pass lasts until its forecast is 24 hours old, unless you
 set `FORECAST_MAX_AGE_S` to a whole number of seconds, at least 1. Give every replica the same one.
 
     export DATABASE_URL=postgres://app@localhost/lashings
@@ -27,6 +27,11 @@ may stay `rechecking` until the last such replica has stopped.
 **Stop every replica of a build from before changes of route, before anyone changes one.** Such a
 replica can show a voyage as passing on a result from the route that it left. Once this build has run,
 that one won't start again, but one that's already running carries on.
+
+**Stop every replica of a build from before `issued_at`, before the feed sends one.** Such a replica refuses
+a forecast that has one, and shows a pass on one that was issued too long ago. It also changes a route
+without being told which one is left. Once this build has run, that one won't start again either. The
+upgrade doesn't clear a passage that a voyage has already taken to a new route, so look at those yourself.
 
 Log in, issue the feed a key, stow a voyage, post a forecast, and see what it flags:
 
@@ -152,7 +157,7 @@ back to `from`, only an `idempotency-key` can tell a repeat,** and without one t
 | Who | Route | |
 |-|-|-|
 | Anyone | `POST /login`, `GET /healthz` | |
-| Feed | `POST /forecasts` | 201 for a new version, 200 for a repeat, and 409 if its points differ |
+| Feed | `POST /forecasts` | 201 for a new version, 200 for a repeat, and 409 `version_taken` if its points or its `issued_at` differ |
 | Planner | `POST /voyages`, `POST /voyages/:id/close` | A closed voyage gets no more rechecks |
 | | `PUT /voyages/:id/route` | Takes `from` and `route`, and gets 204, or a refusal as above. The voyage then goes by that route's forecasts |
 | | `PUT /voyages/:id/stows/:revision` | 201 for the next revision, 204 for a repeat, and otherwise 409. `GET` reads it back |
@@ -171,8 +176,14 @@ stay too. So check `GET /feed-keys`, where a key's `creator` is its admin's id. 
 the service with a new `ADMIN_NAME` and `ADMIN_PASSWORD`. A removed one's name adds nobody.
 
 A standing is `no_stow`, `no_forecast`, `rechecking`, `flagged`, `stale`, `passes` or `closed`. Beside
-it are the route's `newest_version` and that version's `newest_received_at`, or two nulls. A voyage
-that would pass is `stale` once that's older than the allowed age, and its result stays in view.
+it are the route's `newest_version` and that version's `newest_issued_at` and `newest_received_at`. Each is
+null if there's none. A voyage that would pass is `stale` once that version is over the allowed age, and its
+result stays in view.
+
+A forecast may give `issued_at`, an RFC 3339 time with its offset, such as `2027-01-07T15:00:00+09:00`, and
+is shown with it. Its age runs from the earlier of that and its receipt. **With none, the age runs from
+receipt, so an old forecast that's delivered late counts as fresh.** That goes for those saved by earlier
+builds too. A repeat has to give the same instant, or none if the first gave none.
 
 The lists of voyages and rechecks come in pages, which take `limit`, and the last page's `next` as
 `after`.
@@ -207,12 +218,13 @@ the model gives, at the one speed and turn that were checked. Going slower can m
   only tested.
 - If every entry has a `best`, then with those as its orders, and the same points counting, a recheck flags
   no stack of that stow under that forecast.
+- The test behind `is_stale` is true just when the forecast was issued or received longer ago than the allowed age.
 
 **Proved of a voyage's standing and flags.** Finding its newest forecast and its latest result is only tested.
 - A voyage is `passes`, `stale` or `flagged` just when it's open and stowed, and its latest result is for
   its newest forecast.
-- It's then `flagged` if that result's flagged count isn't 0. Otherwise it `passes` until the forecast is
-  over the allowed age, and is then `stale`.
+- It's then `flagged` if that result's flagged count isn't 0. Otherwise it's `stale` if the forecast was
+  issued or received longer ago than the allowed age, and `passes` if not.
 - The flags shown are all of that same result's stacks that failed, and none that passed.
 
 **Proved of a change of route:** it alters no stow, and alters no voyage unless it has found the one that
@@ -248,12 +260,12 @@ the server library then asks for it is only tested.
   results there again.
 - That a passage which is sent alone is saved with the previous revision's stow, and that a result is shown
   with its own stow's passage. That an order's speed and turn alter the ship's motion as they should.
-- That advice is for the latest stow and the highest version, and its `is_stale`. Its counts and its bests
+- That advice is for the latest stow and the highest version, and that its `is_stale` is for that version. Its counts and its bests
   are compared with a plain version that runs a recheck at every speed and turn.
 - That advice on 600 stacks at 40 points takes under 5 seconds, that other requests are answered meanwhile,
   and that it gets 503 when its time runs out.
-- That a forecast's age runs from when the route's highest version was received, and that the allowed
-  age is `FORECAST_MAX_AGE_S`, or else 24 hours.
+- That a forecast's `issued_at` is read, saved and compared in a repeat, that the age goes by the times of
+  the route's highest version, and that the allowed age is `FORECAST_MAX_AGE_S`, or else 24 hours.
 - That a stow and a result from before lift was checked still read back, with no figure for lift.
 - That stows, passages, changes of route, closings and forecasts which overlap end as if they had come one
   at a time.

@@ -13,6 +13,7 @@ import ./plan { Plan }
 import ./remedies { Remedy }
 import ./results
 import ./sea { Points }
+import ./standing
 import ./voyages
 
 const time_allowed = 30s
@@ -58,7 +59,7 @@ fn Newest.is_older_than(self, max_age: Duration) -> Bool {
   spec was_issued_earlier = @issued_at is some(issued_at) and @read_at - issued_at > max_age
   claim result == (was_issued_earlier or @read_at - @received_at > max_age)
 
-  @read_at - @received_at > max_age
+  standing.age_at(@read_at, @issued_at, @received_at) > max_age
 }
 
 data Basis { revision: Int, plan_json: Text, forecast: Newest }

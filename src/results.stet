@@ -31,7 +31,7 @@ type Paging = owned.Wanted<100>
 
 // ## Where each voyage stands
 
-// How long a pass lasts after its forecast was received.
+// How long a pass lasts after its forecast was issued or received.
 pub data Freshness { max_age: Duration }
 
 pub fn Freshness.from_settings() -> Freshness {
@@ -46,7 +46,7 @@ pub fn Freshness.from_settings() -> Freshness {
 
 pub fn max_forecast_age() -> Duration { settings.Given<Freshness>.get().max_age }
 
-// Both times are by the database's clock, so replicas agree on a forecast's age.
+// The reading and the receipt are by the database's clock, so replicas agree on a forecast's age.
 data Progress is Row {
   voyage: Voyage,
   read_at: Moment,
@@ -137,7 +137,8 @@ fn Progress.status(self, max_age: Duration) -> Status {
 }
 
 fn Progress.newest(self) -> standing.Newest? {
-  standing.Newest { version: try @newest_version, age: @read_at - try @newest_received_at }
+  age = standing.age_at(@read_at, @newest_issued_at, try @newest_received_at)
+  standing.Newest { version: try @newest_version, age }
 }
 
 fn Progress.latest(self) -> standing.Latest? {

@@ -7,9 +7,13 @@ pub Standing is Json
 // The result for the highest version that the voyage's latest stow has been checked under.
 pub data Latest { version: Int, flagged_count: Int }
 
-// The highest version that the voyage's route has, whether or not it's been checked, and how long
-// ago it was received.
+// The highest version that the voyage's route has, whether or not it's been checked.
 pub data Newest { version: Int, age: Duration }
+
+// A forecast's age runs from its issue or its receipt, whichever was earlier.
+pub fn age_at(now: Moment, issued_at: Moment?, received_at: Moment) -> Duration {
+  now - min(issued_at else received_at, received_at)
+}
 
 pub data Facts { is_open: Bool, has_stow: Bool, newest: Newest?, latest: Latest? }
 
