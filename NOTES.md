@@ -77,6 +77,7 @@
   age still passes.
 - An `issued_at` is kept and compared to the microsecond, and is shown in UTC, where its year has to be from 0
   to 9999. A space for its `T`, or an offset such as `+0900` or `+09`, gets 400.
+- `GET /healthz` gives the database 4 seconds to answer a read. It doesn't try a write.
 - An empty `FORECAST_MAX_AGE_S` stops the service from starting. A whole number may be written as
   `60.0` or `6e1`.
 - While a newer forecast is being checked, the last result on that route stays in view, under `rechecking`.

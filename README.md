@@ -156,7 +156,8 @@ back to `from`, only an `idempotency-key` can tell a repeat,** and without one t
 ## Routes
 | Who | Route | |
 |-|-|-|
-| Anyone | `POST /login`, `GET /healthz` | |
+| Anyone | `POST /login` | |
+| | `GET /healthz` | 503 while this replica can't reach its database, and 200 again once it can |
 | Feed | `POST /forecasts` | 201 for a new version, 200 for a repeat, and 409 `version_taken` if its points or its `issued_at` differ |
 | Planner | `POST /voyages`, `POST /voyages/:id/close` | A closed voyage gets no more rechecks |
 | | `PUT /voyages/:id/route` | Takes `from` and `route`, and gets 204, or a refusal as above. The voyage then goes by that route's forecasts |
@@ -266,6 +267,8 @@ the server library then asks for it is only tested.
   and that it gets 503 when its time runs out.
 - That a forecast's `issued_at` is read, saved and compared in a repeat, that the age goes by the times of
   the route's highest version, and that the allowed age is `FORECAST_MAX_AGE_S`, or else 24 hours.
+- That `GET /healthz` follows a database that's cut off, silent or back within 15 seconds, and stays at 200
+  while the largest rechecks and advice run. That's simulated, and also run on the built program.
 - That a stow and a result from before lift was checked still read back, with no figure for lift.
 - That stows, passages, changes of route, closings and forecasts which overlap end as if they had come one
   at a time.

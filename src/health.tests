@@ -43,7 +43,9 @@ test "whatever becomes of the database, /healthz says so within 15 seconds" (spe
       began = Clock.monotonic()
       expect becomes_true(15s, () => health() == link.status) and Clock.monotonic() - began <= 15s
 
-      wait(Duration.from_seconds(seconds))
+      // Each core reuses its last answer for 250 ms, so until then another may still give the old
+      // one.
+      wait(250ms + Duration.from_seconds(seconds))
       expect health() == link.status
     }
   )

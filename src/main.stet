@@ -15,6 +15,7 @@ import ./advice
 import ./database
 import ./feed_keys
 import ./forecasts
+import ./health
 import ./rechecks
 import ./results
 import ./stows
@@ -32,11 +33,11 @@ fn add_routes(edit router: http.Router<Text>) {
   advice.add_routes(edit router)
   feed_keys.add_routes(edit router)
   forecasts.add_routes(edit router)
+  health.add_routes(edit router)
   results.add_routes(edit router)
   stows.add_routes(edit router)
   voyages.add_routes(edit router)
   router.background(rechecks.run)
-  router.health("/healthz", () => true)
 }
 
 // HOSTS lists the names that the server answers to, and DATABASE_URL names the database.
