@@ -219,7 +219,8 @@ the model gives, at the one speed and turn that were checked. Going slower can m
   only tested.
 - If every entry has a `best`, then with those as its orders, and the same points counting, a recheck flags
   no stack of that stow under that forecast.
-- The test behind `is_stale` is true just when the forecast was issued or received longer ago than the allowed age.
+- A forecast is judged stale just when it was issued or received longer ago than the allowed age. That
+  `is_stale` gives that judgment, for the right version, is only tested.
 
 **Proved of a voyage's standing and flags.** Finding its newest forecast and its latest result is only tested.
 - A voyage is `passes`, `stale` or `flagged` just when it's open and stowed, and its latest result is for
@@ -257,11 +258,12 @@ the server library then asks for it is only tested.
 - That a recheck reads its own stow and forecast and saves what it computed, and that the result shown
   is the highest version's for the latest stow on the voyage's present route, with its own forecast. The
   server is compared with a plain version of it for those, which also shows that valid requests are accepted.
+- Which answer a change of route gets, and that an ordered turn agrees with the conversion of bearings above.
 - That a change of route alters no other voyage, and that a voyage which goes back to a route has its
   results there again.
 - That a passage which is sent alone is saved with the previous revision's stow, and that a result is shown
   with its own stow's passage. That an order's speed and turn alter the ship's motion as they should.
-- That advice is for the latest stow and the highest version, and that its `is_stale` is for that version. Its counts and its bests
+- That advice is for the latest stow and the highest version, and its `is_stale`. Its counts and its bests
   are compared with a plain version that runs a recheck at every speed and turn.
 - That advice on 600 stacks at 40 points takes under 5 seconds, that other requests are answered meanwhile,
   and that it gets 503 when its time runs out.
