@@ -78,9 +78,10 @@ pub table Issue | time: Duration {
   later         | 20h
 }
 
-fn Issue.json(self) -> Text {
+fn issue_json(given: Issue?) -> Text {
+  issue = given else return "null"
   began = time.parse("2027-03-01T09:00:00Z") else panic("that's a time")
-  json.encode(began + @time)
+  json.encode(began + issue.time)
 }
 
 pub type Request =
@@ -261,7 +262,7 @@ pub fn Clients.send(self, request: Request) -> Text {
       receipt_in(post_forecast(@feed, version, sea.height_m, route.name))
     }
     :dated_forecast(route, version, sea, issue) => {
-      receipt_in(scenes.post_issued(@feed, version, sea.height_m, issue.json(), route.name))
+      receipt_in(scenes.post_issued(@feed, version, sea.height_m, issue_json(issue), route.name))
     }
     :reroute(voyage, from, route) => {
       scenes.answer_in(put_route(@planner, voyage.path(), from.name, route.name))
@@ -291,7 +292,7 @@ pub fn Clients.expect_settles_as(self, model: Model) {
     expect listed.json_at("items.{at}.newest_received_at") == received_at
     newest = model.newest_forecast(model.route(voyage))
     expect (received_at == "null") == (newest is none)
-    issued_at = newest?.issue.map(issue => issue.json()) else "null"
+    issued_at = issue_json(newest?.issue)
     expect seen.json_at("newest_issued_at") == issued_at
     expect listed.json_at("items.{at}.newest_issued_at") == issued_at
     Recheck { stow, forecast } = model.shown(voyage) else {
@@ -305,7 +306,7 @@ pub fn Clients.expect_settles_as(self, model: Model) {
     expect seen.int_at("flags.recheck.flagged_count") == rows.size
     expect seen.text_at("flags.forecast.route") == forecast.route.name
     expect seen.int_at("flags.forecast.version") == forecast.version
-    expect seen.json_at("flags.forecast.issued_at") == issued_at
+    expect seen.json_at("flags.forecast.issued_at") == issue_json(forecast.issue)
     expect seen.json_at("flags.forecast.points.0")
       == scenes.point_json("dateline", forecast.sea.height_m)
 
@@ -563,5 +564,14 @@ test "a forecast goes stale 24 hours after the earlier of its issue and its rece
     :settle,
     afterward,
     :advise(:aurora),
+  ])
+}
+
+test "a closed voyage's result has its own forecast's issued_at, and not the newest's" {
+  compare([
+    :stow_next(:corona, :overweight),
+    :dated_forecast(:suez, 1, :gale, :later),
+    :close(:corona),
+    :dated_forecast(:suez, 2, :gale, :just_before),
   ])
 }
