@@ -1,5 +1,6 @@
 import tasks
 import server/scenarios { anonymous, as_user, set_peer, start }
+import ./samples { beam_sea }
 import ./scenes {
   logged_in, login_body, new_admin, new_feed, new_planner, post_forecast, with_server,
 }
@@ -60,14 +61,14 @@ test "an admin whom another removes stays out, even after a start, but their fee
       start(["ADMIN_NAME={name}", "ADMIN_PASSWORD=the password of admin"])
       expect first.get("/voyages").status() == 401
       expect anonymous().post("/login", login_body("admin")).status() == 401
-      expect post_forecast(feed, version + 1, 2.0).status() == 201
+      expect post_forecast(feed, version + 1, beam_sea(2.0)).status() == 201
     }
 
     expect second.delete(path_of("second")).status() == 403
     keys = second.get("/feed-keys")
     expect "/planners/{keys.text_at("items.0.creator")}" == first_path
     expect second.delete("/feed-keys/{keys.text_at("items.0.id")}").status() == 204
-    expect post_forecast(feed, 4, 2.0).status() == 401
+    expect post_forecast(feed, 4, beam_sea(2.0)).status() == 401
   })
 }
 

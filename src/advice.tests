@@ -2,9 +2,9 @@ import json
 import server/scenarios { TestClient, set_peer, start, wait }
 import ./orders { stormy_voyage, verdict }
 import ./plan { Passage }
-import ./samples { order, plan_of, readme_plan, safe_passage, stack, three_points }
+import ./samples { beam_sea, order, plan_of, readme_plan, safe_passage, stack, three_points }
 import ./scenes {
-  answer_in, new_feed, new_planner, new_voyage, post_forecast, post_points, put_passage, put_stow,
+  answer_in, new_feed, new_planner, new_voyage, post_forecast, put_passage, put_stow,
   stored_rechecks, with_server,
 }
 
@@ -53,7 +53,7 @@ test "a ship that steers east is advised to turn away from a storm's waves, from
     // From the north is from port, and from the south is from starboard.
     for (version, bearing, heading, turn) in [(1, 0, 90.0, 30), (2, 180, 270.0, -30)] {
       expect samples.heading_of(bearing, course_deg: 90) == heading
-      post_points(feed, version, [samples.point(9.0, 12.0, heading)])
+      expect post_forecast(feed, version, [samples.point(9.0, 12.0, heading)]).status() == 201
       expect ann.get("{voyage}/advice").json_at("waypoints.0.best")
         == "\{\"speed_knots\":18,\"turn_deg\":{turn}}"
 
@@ -95,9 +95,9 @@ test "advice is for the latest stow under the highest version, even while that's
     _ = put_passage(ann, voyage, 2, safe_passage())
     var backed = three_points()
     backed[1].wave_heading_deg = 270.0
-    post_points(feed, 3, backed)
-    post_points(feed, 2, three_points())
-    _ = post_forecast(feed, 4, 1.0, "suez")
+    expect post_forecast(feed, 3, backed).status() == 201
+    expect post_forecast(feed, 2, three_points()).status() == 201
+    _ = post_forecast(feed, 4, beam_sea(1.0), "suez")
 
     advice = ann.get("{voyage}/advice")
     expect ann.get("{voyage}/flags").text_at("standing") == "rechecking"
@@ -120,7 +120,7 @@ test "advice is refused for the first of a closed voyage, no stow and no forecas
     _ = put_stow(ann, aurora, 1, readme_plan())
     expect answer_in(ann.get("{aurora}/advice")) == "409 no_forecast"
 
-    post_points(feed, 1, three_points())
+    expect post_forecast(feed, 1, three_points()).status() == 201
     expect answer_in(ann.get("{borealis}/advice")) == "409 no_stow"
     for voyage in [aurora, borealis] {
       _ = ann.post("{voyage}/close", "")

@@ -4,7 +4,7 @@ import server/db { Db }
 import server/scenarios { kill }
 import server/test_db
 import ./main
-import ./samples { two_stacks }
+import ./samples { beam_sea, two_stacks }
 import ./scenes {
   new_feed, new_planner, new_voyage, post_forecast, put_stow, wait_for_rechecks, with_server,
 }
@@ -36,10 +36,10 @@ fn with_rows(scene: fn()) {
     aurora = new_voyage(ann, "Aurora")
     for revision in [1, 2] { _ = put_stow(ann, aurora, revision, two_stacks()) }
     _ = put_stow(ann, new_voyage(ann, "Borealis", "baltic"), 1, two_stacks())
-    _ = post_forecast(feed, 1, 9.0, "suez")
-    _ = post_forecast(feed, 1, 9.0)
+    _ = post_forecast(feed, 1, beam_sea(9.0), "suez")
+    _ = post_forecast(feed, 1, beam_sea(9.0))
     wait_for_rechecks()
-    _ = post_forecast(feed, 2, 9.0)
+    _ = post_forecast(feed, 2, beam_sea(9.0))
     kill()
     expect test_db.rows("select id from recheck where checked_at is null") == [["2"]]
     scene()

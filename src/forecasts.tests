@@ -3,9 +3,9 @@ import server/scenarios { anonymous }
 import server/test_db
 import ./database
 import ./main
-import ./samples
+import ./samples { beam_sea }
 import ./scenes {
-  answer_in, forecast_json, logged_in, new_feed, new_planner, point_json, post_issued, with_server,
+  answer_in, forecast_json, logged_in, new_feed, new_planner, point_json, with_server,
 }
 
 with scenarios
@@ -14,22 +14,22 @@ test "only a live key of the feed's posts a forecast" {
   with_server(() => {
     (admin, feed) = (logged_in("admin"), new_feed())
     for client in [anonymous(), new_planner("ann"), logged_in("admin")] {
-      expect scenes.post_forecast(client, 1, 2.0).status() == 401
+      expect scenes.post_forecast(client, 1, beam_sea(2.0)).status() == 401
     }
 
-    expect scenes.post_forecast(feed, 1, 2.0).status() == 201
+    expect scenes.post_forecast(feed, 1, beam_sea(2.0)).status() == 201
     _ = admin.delete("/feed-keys/{admin.get("/feed-keys").text_at("items.0.id")}")
-    expect scenes.post_forecast(feed, 2, 2.0).status() == 401
+    expect scenes.post_forecast(feed, 2, beam_sea(2.0)).status() == 401
   })
 }
 
 test "a version may be sent again, but not changed" {
   with_server(() => {
     feed = new_feed()
-    expect scenes.post_forecast(feed, 7, 0.1 + 0.2).status() == 201
-    expect scenes.post_forecast(feed, 7, 0.1 + 0.2).status() == 200
-    expect scenes.post_forecast(feed, 7, 0.3).status() == 409
-    expect scenes.post_forecast(feed, 7, 0.3, "suez").status() == 201
+    expect scenes.post_forecast(feed, 7, beam_sea(0.1 + 0.2)).status() == 201
+    expect scenes.post_forecast(feed, 7, beam_sea(0.1 + 0.2)).status() == 200
+    expect scenes.post_forecast(feed, 7, beam_sea(0.3)).status() == 409
+    expect scenes.post_forecast(feed, 7, beam_sea(0.3), "suez").status() == 201
     expect test_db.rows("select id from forecast").size == 2
   })
 }
@@ -37,25 +37,25 @@ test "a version may be sent again, but not changed" {
 test "the feed is told when its version is already out of date" {
   with_server(() => {
     feed = new_feed()
-    expect scenes.post_forecast(feed, 10, 2.0).body
+    expect scenes.post_forecast(feed, 10, beam_sea(2.0)).body
       == `{"version":10,"newest_version":10,"rechecks_scheduled":0}`
-    expect scenes.post_forecast(feed, 9, 2.0).body
+    expect scenes.post_forecast(feed, 9, beam_sea(2.0)).body
       == `{"version":9,"newest_version":10,"rechecks_scheduled":0}`
   })
 }
 
 test "a forecast that makes no sense is refused" {
   with_server(() => {
-    (feed, good, point) = (new_feed(), forecast_json(1, 2.0), point_json("dateline", 2.0))
+    (feed, good, point) = (new_feed(), forecast_json(1, beam_sea(2.0)), point_json("dateline", 2.0))
     bad_ones = [
-      forecast_json(0, 2.0),
-      forecast_json(1, -0.5),
-      forecast_json(1, 30.5),
-      forecast_json(1, 2.0, "North Pacific"),
+      forecast_json(0, beam_sea(2.0)),
+      good.replace(point, point_json("dateline", -0.5)),
+      good.replace(point, point_json("dateline", 30.5)),
+      forecast_json(1, beam_sea(2.0), "North Pacific"),
       good.replace(`"wave_period_s":12`, `"wave_period_s":0`),
       good.replace(`"wave_heading_deg":90`, `"wave_heading_deg":361`),
-      good.replace(point, ""),
-      good.replace(point, "{point},{point}"),
+      forecast_json(1, []),
+      forecast_json(1, beam_sea(2.0) + beam_sea(2.0)),
     ]
 
     for bad in bad_ones { expect feed.post("/forecasts", bad).status() == 400 }
@@ -66,25 +66,32 @@ test "a forecast that makes no sense is refused" {
 test "a repeat has to give the same issued_at, in any offset, or none if the first gave none" {
   with_server(() => {
     feed = new_feed()
-    expect post_issued(feed, 1, 2.0, `"2027-01-07T06:00:00Z"`).status() == 201
+    expect scenes.post_forecast(feed, 1, beam_sea(2.0), issued_at: `"2027-01-07T06:00:00Z"`)
+        .status()
+      == 201
     for same in [
       `"2027-01-07T06:00:00Z"`,
       `"2027-01-07T15:00:00+09:00"`,
       `"2027-01-07t06:00:00.0z"`,
     ] {
-      expect post_issued(feed, 1, 2.0, same).status() == 200
+      expect scenes.post_forecast(feed, 1, beam_sea(2.0), issued_at: same).status() == 200
     }
 
     for other in [`"2027-01-07T07:00:00Z"`, `"2027-01-07T06:00:00.000001Z"`, "null"] {
-      expect answer_in(post_issued(feed, 1, 2.0, other)) == "409 version_taken"
+      expect answer_in(scenes.post_forecast(feed, 1, beam_sea(2.0), issued_at: other))
+        == "409 version_taken"
     }
 
-    expect answer_in(scenes.post_forecast(feed, 1, 2.0)) == "409 version_taken"
-    expect answer_in(post_issued(feed, 1, 3.0, `"2027-01-07T06:00:00Z"`)) == "409 version_taken"
+    expect answer_in(scenes.post_forecast(feed, 1, beam_sea(2.0))) == "409 version_taken"
+    expect answer_in(
+      scenes.post_forecast(feed, 1, beam_sea(3.0), issued_at: `"2027-01-07T06:00:00Z"`)
+    ) == "409 version_taken"
 
-    expect scenes.post_forecast(feed, 2, 2.0).status() == 201
-    expect post_issued(feed, 2, 2.0, "null").status() == 200
-    expect answer_in(post_issued(feed, 2, 2.0, `"2027-01-07T06:00:00Z"`)) == "409 version_taken"
+    expect scenes.post_forecast(feed, 2, beam_sea(2.0)).status() == 201
+    expect scenes.post_forecast(feed, 2, beam_sea(2.0), issued_at: "null").status() == 200
+    expect answer_in(
+      scenes.post_forecast(feed, 2, beam_sea(2.0), issued_at: `"2027-01-07T06:00:00Z"`)
+    ) == "409 version_taken"
   })
 }
 
@@ -106,7 +113,7 @@ test "an issued_at that isn't an RFC 3339 time with its offset is refused, by na
     ]
 
     for bad in bad_ones {
-      refused = post_issued(feed, 1, 2.0, bad)
+      refused = scenes.post_forecast(feed, 1, beam_sea(2.0), issued_at: bad)
       expect refused.status() == 400 and refused.text_at("field") == "issued_at"
     }
 
@@ -126,7 +133,8 @@ test "an issued_at at the ends of its range, or finer than the database's, is sh
     (ann, feed) = (new_planner("ann"), new_feed())
     voyage = scenes.new_voyage(ann, "Aurora")
     for status in [201, 200] {
-      expect post_issued(feed, 1, 2.0, json.quote(sent)).status() == status
+      expect scenes.post_forecast(feed, 1, beam_sea(2.0), issued_at: json.quote(sent)).status()
+        == status
     }
 
     expect ann.get("{voyage}/flags").text_at("newest_issued_at") == shown
@@ -148,6 +156,6 @@ test "a forecast from before issued_at reads back with none, and may be sent aga
     seen = ann.get("/voyages/1/flags")
     expect seen.text_at("standing") == "passes" and seen.json_at("newest_issued_at") == "null"
     expect seen.json_at("flags.forecast.issued_at") == "null"
-    expect scenes.post_forecast(new_feed(), 1, 2.0).status() == 200
+    expect scenes.post_forecast(new_feed(), 1, beam_sea(2.0)).status() == 200
   })
 }

@@ -2,6 +2,7 @@
 import tasks
 import server/scenarios { PeerResponse, anonymous, becomes_true, set_peer, wait }
 import ./orders { stormy_voyage }
+import ./samples { beam_sea }
 import ./scenes { new_feed, new_planner, post_forecast, with_server }
 
 with scenarios
@@ -12,13 +13,13 @@ test "a replica that's cut off from its database says so, until the database is 
     expect anonymous().get("/healthz").status() == 200
 
     set_peer("sql", :down)
-    expect post_forecast(feed, 1, 1.0).status() == 503
+    expect post_forecast(feed, 1, beam_sea(1.0)).status() == 503
     unwell = anonymous().get("/healthz")
     expect unwell.status() == 503 and unwell.body == `{"error":"it can't be done now"}`
 
     set_peer("sql", :ok)
     expect becomes_true(15s, () => anonymous().get("/healthz").status() == 200)
-    expect post_forecast(feed, 1, 1.0).status() == 201
+    expect post_forecast(feed, 1, beam_sea(1.0)).status() == 201
   })
 }
 

@@ -7,18 +7,14 @@ import server/test_db
 import ./database
 import ./main
 import ./samples { light_stack, plan_of, point }
-import ./scenes { new_feed, new_planner, new_voyage, put_stow, wait_for_rechecks, with_server }
+import ./scenes {
+  new_feed, new_planner, new_voyage, post_forecast, put_stow, wait_for_rechecks, with_server,
+}
 import ./sea { Point }
 
 with scenarios
 
 fn quartering_gale() -> Point { Point { ..point(9.0, 14.0, 45.0), waypoint: "aleutians" } }
-
-// Posts a forecast of one point, and waits for its rechecks.
-fn forecast(feed: TestClient, version: Int, only: Point) {
-  scenes.post_points(feed, version, [only])
-  wait_for_rechecks()
-}
 
 const light_stacks_breaches: Str =
   `[{"force":"lift","value":412,"limit":250,"unit":"kn","tier":1,"waypoint":"aleutians"}]`
@@ -28,7 +24,8 @@ test "a tall, light stack is flagged in a sea that lifts its corner, and passes 
     (ann, feed) = (new_planner("ann"), new_feed())
     voyage = new_voyage(ann, "Aurora")
     _ = put_stow(ann, voyage, 1, plan_of([light_stack()]))
-    forecast(feed, 1, quartering_gale())
+    expect post_forecast(feed, 1, [quartering_gale()]).status() == 201
+    wait_for_rechecks()
 
     seen = ann.get("{voyage}/flags")
     expect seen.text_at("standing") == "flagged"
@@ -37,7 +34,9 @@ test "a tall, light stack is flagged in a sea that lifts its corner, and passes 
     expect seen.int_at("flags.stacks.0.lift_kn") == 412
     expect seen.json_at("flags.stacks.0.breaches") == light_stacks_breaches
 
-    forecast(feed, 2, Point { ..quartering_gale(), wave_height_m: 0.0 })
+    expect post_forecast(feed, 2, [Point { ..quartering_gale(), wave_height_m: 0.0 }]).status()
+      == 201
+    wait_for_rechecks()
     calm = ann.get("{voyage}/flags")
     expect calm.text_at("standing") == "passes"
     expect ann.get("/rechecks/{calm.int_at("flags.recheck.id")}").int_at("stacks.0.lift_kn") == 0
@@ -48,7 +47,8 @@ test "a stack's own limit on lift takes the place of the usual one" {
   with_server(() => {
     (ann, feed) = (new_planner("ann"), new_feed())
     voyage = new_voyage(ann, "Aurora")
-    forecast(feed, 1, quartering_gale())
+    expect post_forecast(feed, 1, [quartering_gale()]).status() == 201
+    wait_for_rechecks()
     usual = json.encode(plan_of([light_stack()]))
     for wrong in [0, 10_001] {
       refused = ann.put("{voyage}/stows/1", with_lift_limit(usual, wrong))
@@ -106,7 +106,8 @@ test "a result from before lift was checked reads back with no figure, and isn't
       == `[{"bay":14,"row":2,"passes":true,"weight_kg":50000,`
         + `"racking_kn":76,"corner_post_kn":657,"lashings_kn":[],"breaches":[]}]`
 
-    forecast(feed, 2, quartering_gale())
+    expect post_forecast(feed, 2, [quartering_gale()]).status() == 201
+    wait_for_rechecks()
     seen = ann.get("{voyage}/flags")
     expect seen.text_at("standing") == "flagged"
     expect seen.json_at("flags.stacks.0.breaches") == light_stacks_breaches

@@ -3,7 +3,7 @@ import server/access_test { Customer }
 import server/scenarios { anonymous, wait }
 import server/two_worlds
 import ./plan { Limits, Passage, Plan, Stack }
-import ./samples { lashing, plan_of, stack }
+import ./samples { beam_sea, lashing, plan_of, stack }
 import ./scenes {
   logged_in, new_feed, new_planner, new_voyage, post_forecast, put_stow, wait_for_rechecks,
   with_server,
@@ -19,7 +19,7 @@ fn set_up_planner(name: Str) -> Customer {
   passage = Passage { ..samples.safe_passage(), passed: ["tokyo", "sendai"] }
   _ = put_stow(planner, voyage, 1, Plan { ..stow, passage })
   _ = scenes.put_passage(planner, voyage, 2, passage)
-  _ = post_forecast(feed, 1, 9.0, name)
+  _ = post_forecast(feed, 1, beam_sea(9.0), name)
   _ = scenes.put_passage(planner, voyage, 3, Passage {})
   expect scenes.put_route(planner, voyage, name, "indian").status() == 204
   _ = scenes.put_route(planner, voyage, "indian", name)
@@ -74,7 +74,7 @@ test "neither the feed nor a stranger can tell what's in a stow, or whether it p
 
     // A new version, a repeat and a conflict, and then one more once there are results.
     for (version, height_m) in [(1, 9.0), (1, 9.0), (1, 2.0), (2, 2.0)] {
-      _ = post_forecast(feed, version, height_m)
+      _ = post_forecast(feed, version, beam_sea(height_m))
       wait(5s)
     }
   })

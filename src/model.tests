@@ -5,7 +5,7 @@ import time
 import server/scenarios { Reply, TestClient, kill, move_clock, start }
 import server/test_db
 import ./plan { Passage, Plan }
-import ./samples { lashing, order, plan_of, stack }
+import ./samples { beam_sea, lashing, order, plan_of, stack }
 import ./scenes {
   new_feed, new_planner, new_voyage, post_forecast, put_passage, put_route, put_stow,
   wait_for_rechecks, with_server,
@@ -259,10 +259,12 @@ pub fn Clients.send(self, request: Request) -> Text {
       "{put_passage(@planner, voyage.path(), revision, course.passage()).status()}"
     }
     :forecast(route, version, sea) => {
-      receipt_in(post_forecast(@feed, version, sea.height_m, route.name))
+      receipt_in(post_forecast(@feed, version, beam_sea(sea.height_m), route.name))
     }
     :dated_forecast(route, version, sea, issue) => {
-      receipt_in(scenes.post_issued(@feed, version, sea.height_m, issue_json(issue), route.name))
+      receipt_in(
+        post_forecast(@feed, version, beam_sea(sea.height_m), route.name, issue_json(issue))
+      )
     }
     :reroute(voyage, from, route) => {
       scenes.answer_in(put_route(@planner, voyage.path(), from.name, route.name))

@@ -4,8 +4,8 @@ import server/scenarios { TestClient }
 import ./plan { Passage }
 import ./samples { plan_of, readme_plan, safe_passage, three_points }
 import ./scenes {
-  answer_in, new_feed, new_planner, new_voyage, post_points, put_passage, put_stow, stored_rechecks,
-  wait_for_rechecks, with_server,
+  answer_in, new_feed, new_planner, new_voyage, post_forecast, put_passage, put_stow,
+  stored_rechecks, wait_for_rechecks, with_server,
 }
 
 with scenarios
@@ -14,7 +14,7 @@ with scenarios
 pub fn stormy_voyage(planner: TestClient, feed: TestClient) -> Text {
   voyage = new_voyage(planner, "Aurora")
   expect put_stow(planner, voyage, 1, readme_plan()).status() == 201
-  post_points(feed, 1, three_points())
+  expect post_forecast(feed, 1, three_points()).status() == 201
   wait_for_rechecks()
   voyage
 }
@@ -102,7 +102,7 @@ test "a passage alone is saved as the next revision, and its orders clear the fl
     // The orders stand under the next version, in which the sea comes from the other side.
     var backed = three_points()
     backed[1].wave_heading_deg = 270.0
-    post_points(feed, 2, backed)
+    expect post_forecast(feed, 2, backed).status() == 201
     expect verdict(ann, voyage) == ["flagged", "corner_post 945 aleutians", "lift 268 aleutians"]
   })
 }

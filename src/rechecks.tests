@@ -1,7 +1,7 @@
 import tasks
 import server/scenarios { checkpoint, kill, set_peer, start, wait }
 import server/test_db
-import ./samples { plan_of, stack, two_stacks }
+import ./samples { beam_sea, plan_of, stack, two_stacks }
 import ./scenes {
   new_feed, new_planner, new_voyage, post_forecast, put_route, put_stow, stored_rechecks,
   wait_for_rechecks, with_server,
@@ -18,10 +18,10 @@ test "a forecast has the latest stow of each voyage on its route rechecked, once
     for voyage in [aurora, borealis, elsewhere] { _ = put_stow(ann, voyage, 1, two_stacks()) }
     _ = put_stow(ann, borealis, 2, two_stacks())
 
-    expect post_forecast(feed, 7, 9.0).int_at("rechecks_scheduled") == 2
-    expect post_forecast(feed, 7, 9.0).int_at("rechecks_scheduled") == 0
+    expect post_forecast(feed, 7, beam_sea(9.0)).int_at("rechecks_scheduled") == 2
+    expect post_forecast(feed, 7, beam_sea(9.0)).int_at("rechecks_scheduled") == 0
     wait_for_rechecks()
-    expect post_forecast(feed, 7, 9.0).int_at("rechecks_scheduled") == 0
+    expect post_forecast(feed, 7, beam_sea(9.0)).int_at("rechecks_scheduled") == 0
     expect stored_rechecks() == ["1/1@7", "2/2@7"]
     expect test_db.rows("select 1 from recheck where flagged_count = 1").size == 2
   })
@@ -31,8 +31,8 @@ test "a new stow is checked under the newest forecast, once" {
   with_server(() => {
     (ann, feed) = (new_planner("ann"), new_feed())
     voyage = new_voyage(ann, "Aurora")
-    for version in [9, 10, 8] { _ = post_forecast(feed, version, 2.0) }
-    _ = post_forecast(feed, 11, 2.0, "suez")
+    for version in [9, 10, 8] { _ = post_forecast(feed, version, beam_sea(2.0)) }
+    _ = post_forecast(feed, 11, beam_sea(2.0), "suez")
     for revision in [1, 1, 2] { _ = put_stow(ann, voyage, revision, two_stacks()) }
     wait_for_rechecks()
     expect stored_rechecks() == ["1/1@10", "1/2@10"]
@@ -47,7 +47,7 @@ test "a stow and a forecast that arrive together still meet, once" {
       if i % 2 == 0 {
         put_stow(ann, voyage, 1, two_stacks()).status()
       } else {
-        post_forecast(feed, 1, 2.0).status()
+        post_forecast(feed, 1, beam_sea(2.0)).status()
       }
     }))
 
@@ -66,13 +66,13 @@ test "whatever fails, each version is rechecked once, and the newest is shown" {
     heights_m = [1.0, 9.0]
 
     simulate(() => {
-      _ = tasks.map_index(2, i => post_forecast(feed, i + 1, heights_m[i]))
+      _ = tasks.map_index(2, i => post_forecast(feed, i + 1, beam_sea(heights_m[i])))
       wait(1s)
     })
 
     // The feed may not have heard, so it sends both again.
     for i in 0..2 {
-      expect post_forecast(feed, i + 1, heights_m[i]).status() is 200 | 201
+      expect post_forecast(feed, i + 1, beam_sea(heights_m[i])).status() is 200 | 201
     }
 
     wait_for_rechecks()
@@ -88,7 +88,7 @@ test "whatever fails as a stow is replaced, the voyage never passes on the old o
     (ann, feed) = (new_planner("ann"), new_feed())
     voyage = new_voyage(ann, "Aurora")
     _ = put_stow(ann, voyage, 1, two_stacks())
-    _ = post_forecast(feed, 1, 1.0)
+    _ = post_forecast(feed, 1, beam_sea(1.0))
     wait_for_rechecks()
 
     overweight = plan_of([stack(1, [90_000, 90_000])])
@@ -114,7 +114,7 @@ test "whatever fails as a route is changed, the voyage never passes on the old o
     (ann, feed) = (new_planner("ann"), new_feed())
     voyage = new_voyage(ann, "Aurora")
     _ = put_stow(ann, voyage, 1, two_stacks())
-    _ = (post_forecast(feed, 1, 1.0), post_forecast(feed, 1, 9.0, "suez"))
+    _ = (post_forecast(feed, 1, beam_sea(1.0)), post_forecast(feed, 1, beam_sea(9.0), "suez"))
     wait_for_rechecks()
 
     simulate(() => {
@@ -138,7 +138,7 @@ test "a recheck that's due when the server dies is run after it starts again" {
     (ann, feed) = (new_planner("ann"), new_feed())
     voyage = new_voyage(ann, "Aurora")
     _ = put_stow(ann, voyage, 1, two_stacks())
-    expect post_forecast(feed, 1, 9.0).status() == 201
+    expect post_forecast(feed, 1, beam_sea(9.0)).status() == 201
     kill()
     expect test_db.rows("select 1 from recheck where checked_at is null").size == 1
 
@@ -159,7 +159,7 @@ test "a server comes back from a power loss though its connections are reset as 
     simulate(
       replay: "random_fault(step, 1), random_fault(step, 5), random_fault(step, 8), random_fault(step, 9), order(3837341824), dice(690900)",
       () => {
-        _ = tasks.map_index(2, i => post_forecast(feed, i + 1, heights_m[i]))
+        _ = tasks.map_index(2, i => post_forecast(feed, i + 1, beam_sea(heights_m[i])))
         wait(1s)
       },
     )

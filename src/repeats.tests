@@ -3,7 +3,7 @@
 import tasks
 import server/scenarios { kill, start }
 import server/test_db
-import ./samples { safe_passage, two_stacks }
+import ./samples { beam_sea, safe_passage, two_stacks }
 import ./scenes {
   answer_in, key_body, logged_in, login_body, new_feed, new_planner, new_voyage, post_forecast,
   put_passage, put_route, put_stow, with_server,
@@ -59,7 +59,7 @@ test "a write that's sent twice is done once, and both replies say that it was" 
         :close_voyage => admin.post("{voyage}/close", "")
         :save_stow => put_stow(admin, voyage, 1, two_stacks())
         :save_passage => put_passage(admin, voyage, 2, safe_passage())
-        :post_forecast => post_forecast(feed, 1, 2.0)
+        :post_forecast => post_forecast(feed, 1, beam_sea(2.0))
         :add_planner => admin.post("/planners", login_body("bo"))
         :remove_planner => admin.delete("/planners/{ann_id}")
         :add_key => admin.post("/feed-keys", key_body("admin"))

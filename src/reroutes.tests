@@ -3,24 +3,18 @@ import json
 import server/scenarios { TestClient, anonymous }
 import ./orders { verdict }
 import ./plan { Passage }
-import ./samples { order, point, readme_plan }
+import ./samples { beam_sea, order, readme_plan }
 import ./sea { Point }
 import ./scenes {
-  answer_in, new_feed, new_planner, new_voyage, put_passage, put_route, put_stow, stored_rechecks,
-  wait_for_rechecks, with_server,
+  answer_in, new_feed, new_planner, new_voyage, post_forecast, put_passage, put_route, put_stow,
+  stored_rechecks, wait_for_rechecks, with_server,
 }
 
 with scenarios
 
-const storm = 9.0
-const calm = 1.0
+const storm: List<Point> = beam_sea(9.0, "aleutians")
+const calm: List<Point> = beam_sea(1.0, "aleutians")
 const flagged: List<Text> = ["flagged", "corner_post 1018 aleutians", "lift 329 aleutians"]
-
-// Returns how many rechecks it scheduled.
-fn forecast(feed: TestClient, route: Str, version: Int, height_m: F64) -> Int {
-  body = scenes.forecast_json(version, height_m, route).replace("dateline", "aleutians")
-  feed.post("/forecasts", body).int_at("rechecks_scheduled")
-}
 
 // Stows README.md's stack, and returns the voyage's path.
 fn stowed_voyage(planner: TestClient, name: Str, route: Str) -> Text {
@@ -37,7 +31,7 @@ fn settled_standing(planner: TestClient, voyage: Str) -> Text {
 test "a voyage whose route is corrected goes by the forecast that's already there" {
   with_server(() => {
     (ann, feed) = (new_planner("ann"), new_feed())
-    _ = forecast(feed, "north-pacific", 1, storm)
+    expect post_forecast(feed, 1, storm, "north-pacific").status() == 201
     voyage = stowed_voyage(ann, "Aurora", "north-pacfic")
     expect settled_standing(ann, voyage) == "no_forecast"
 
@@ -64,7 +58,8 @@ test "a voyage that's sent another way keeps its history, and leaves the other v
     (ann, feed) = (new_planner("ann"), new_feed())
     aurora = stowed_voyage(ann, "Aurora", "north-pacific")
     borealis = stowed_voyage(ann, "Borealis", "north-pacific")
-    _ = (forecast(feed, "north-pacific", 1, storm), forecast(feed, "south-pacific", 5, calm))
+    expect post_forecast(feed, 1, storm, "north-pacific").status() == 201
+    expect post_forecast(feed, 5, calm, "south-pacific").status() == 201
     expect verdict(ann, aurora) == flagged and verdict(ann, borealis) == flagged
     earlier_path = "/rechecks/{ann.get("{aurora}/flags").int_at("flags.recheck.id")}"
     (earlier, other) = (ann.get(earlier_path), ann.get("{borealis}/flags"))
@@ -81,9 +76,9 @@ test "a voyage that's sent another way keeps its history, and leaves the other v
     expect ann.get("{borealis}/flags").body == other.body
     expect other.text_at("voyage.route") == "north-pacific"
 
-    expect forecast(feed, "north-pacific", 2, storm) == 1
+    expect post_forecast(feed, 2, storm, "north-pacific").int_at("rechecks_scheduled") == 1
     expect verdict(ann, aurora) == ["passes"]
-    expect forecast(feed, "south-pacific", 6, storm) == 1
+    expect post_forecast(feed, 6, storm, "south-pacific").int_at("rechecks_scheduled") == 1
     expect verdict(ann, aurora) == flagged
   })
 }
@@ -91,7 +86,7 @@ test "a voyage that's sent another way keeps its history, and leaves the other v
 test "a route can be changed before there's a stow, or to one that has no forecast yet" {
   with_server(() => {
     (ann, feed) = (new_planner("ann"), new_feed())
-    _ = forecast(feed, "north-pacific", 1, storm)
+    expect post_forecast(feed, 1, storm, "north-pacific").status() == 201
     aurora = new_voyage(ann, "Aurora", "north-pacfic")
     expect put_route(ann, aurora, "north-pacfic", "north-pacific").status() == 204
     expect settled_standing(ann, aurora) == "no_stow" and stored_rechecks().is_empty()
@@ -101,7 +96,7 @@ test "a route can be changed before there's a stow, or to one that has no foreca
     borealis = stowed_voyage(ann, "Borealis", "north-pacfic")
     expect put_route(ann, borealis, "north-pacfic", "indian").status() == 204
     expect settled_standing(ann, borealis) == "no_forecast"
-    expect forecast(feed, "indian", 1, calm) == 1
+    expect post_forecast(feed, 1, calm, "indian").int_at("rechecks_scheduled") == 1
     expect verdict(ann, borealis) == ["passes"]
   })
 }
@@ -151,7 +146,8 @@ test "a pass on the route that it left isn't shown, whichever route's version is
   with_server(() => {
     (ann, feed) = (new_planner("ann"), new_feed())
     voyage = stowed_voyage(ann, "Aurora", "south-pacific")
-    _ = (forecast(feed, "south-pacific", 2, calm), forecast(feed, "north-pacific", version, storm))
+    expect post_forecast(feed, 2, calm, "south-pacific").status() == 201
+    expect post_forecast(feed, version, storm, "north-pacific").status() == 201
     expect verdict(ann, voyage) == ["passes"]
 
     changes = [
@@ -172,9 +168,9 @@ test "the list of rechecks pages through those that share a revision and a versi
   with_server(() => {
     (ann, feed) = (new_planner("ann"), new_feed())
     voyage = stowed_voyage(ann, "Aurora", "suez")
-    _ = forecast(feed, "suez", 1, calm)
+    expect post_forecast(feed, 1, calm, "suez").status() == 201
     for (from, route) in [("suez", "baltic"), ("baltic", "indian")] {
-      _ = forecast(feed, route, 1, calm)
+      expect post_forecast(feed, 1, calm, route).status() == 201
       _ = put_route(ann, voyage, from, route)
     }
 
@@ -190,13 +186,9 @@ test "the list of rechecks pages through those that share a revision and a versi
 
 // Both routes have a wp1 and a wp2, and only the south's wp1 is a storm.
 fn forecast_east_and_south(feed: TestClient) {
-  for (route, height_m) in [("east", calm), ("south", storm)] {
-    points = [
-      Point { ..point(height_m, 12.0, 90.0), waypoint: "wp1" },
-      Point { ..point(calm, 12.0, 90.0), waypoint: "wp2" },
-    ]
-
-    scenes.post_points(feed, 1, points, route)
+  for (route, height_m) in [("east", 1.0), ("south", 9.0)] {
+    points = beam_sea(height_m, "wp1") + beam_sea(1.0, "wp2")
+    expect post_forecast(feed, 1, points, route).status() == 201
   }
 }
 

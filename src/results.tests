@@ -1,5 +1,5 @@
 import server/scenarios { TestClient }
-import ./samples { plan_of, stack, two_stacks }
+import ./samples { beam_sea, plan_of, stack, two_stacks }
 import ./scenes {
   new_feed, new_planner, new_voyage, post_forecast, put_stow, wait_for_rechecks, with_server,
 }
@@ -16,7 +16,7 @@ test "planners see the flagged stacks, and the forecast that flagged them" {
   with_server(() => {
     (ann, feed) = (new_planner("ann"), new_feed())
     voyage = stowed_voyage(ann)
-    _ = post_forecast(feed, 7, 9.0)
+    _ = post_forecast(feed, 7, beam_sea(9.0))
     wait_for_rechecks()
 
     seen = new_planner("bo").get("{voyage}/flags")
@@ -45,7 +45,7 @@ test "a version that comes late is rechecked, but a newer one's result stays" {
     (ann, feed) = (new_planner("ann"), new_feed())
     voyage = stowed_voyage(ann)
     for (version, height_m) in [(10, 9.0), (9, 1.0)] {
-      _ = post_forecast(feed, version, height_m)
+      _ = post_forecast(feed, version, beam_sea(height_m))
       wait_for_rechecks()
       seen = ann.get("{voyage}/flags")
       expect seen.text_at("standing") == "flagged" and seen.int_at("flags.forecast.version") == 10
@@ -65,12 +65,12 @@ test "a voyage only passes on its latest stow, under its newest forecast" {
     expect ann.get("{voyage}/flags").text_at("standing") == "no_stow"
     _ = put_stow(ann, voyage, 1, two_stacks())
     expect ann.get("{voyage}/flags").text_at("standing") == "no_forecast"
-    _ = post_forecast(feed, 1, 1.0)
+    _ = post_forecast(feed, 1, beam_sea(1.0))
     wait_for_rechecks()
     expect ann.get("{voyage}/flags").text_at("standing") == "passes"
 
     // Until a newer forecast's result is in, the last one is still shown.
-    _ = post_forecast(feed, 2, 2.0)
+    _ = post_forecast(feed, 2, beam_sea(2.0))
     seen = ann.get("{voyage}/flags")
     expect seen.text_at("standing") == "rechecking" and seen.int_at("newest_version") == 2
     expect seen.int_at("flags.forecast.version") == 1

@@ -59,6 +59,11 @@ pub fn point(height_m: WaveHeight, period_s: WavePeriod, heading_deg: Heading) -
   }
 }
 
+// A whole forecast, of a sea from port at one waypoint.
+pub fn beam_sea(height_m: WaveHeight, waypoint: Str = "dateline") -> List<Point> {
+  [Point { ..point(height_m, 12.0, 90.0), waypoint }]
+}
+
 // README.md's conversion, for waves that come from a compass bearing.
 pub fn heading_of(bearing_deg: Int, course_deg: Int) -> Heading {
   F64((bearing_deg + 180 - course_deg).floor_mod(360))

@@ -54,35 +54,26 @@ pub fn point_json(waypoint: Str, height_m: F64) -> Text {
     .finish()
 }
 
-// A forecast of a beam sea at one waypoint.
-pub fn forecast_json(version: Int, height_m: F64, route: Str = "pacific") -> Text {
-  "\{\"route\":\"{route}\",\"version\":{version},\"points\":[{point_json("dateline", height_m)}]}"
+// `issued_at` is JSON, and may be of any kind. With none, the field is left out.
+pub fn forecast_json(
+  version: Int,
+  points: [Point],
+  route: Str = "pacific",
+  issued_at: Str? = none,
+) -> Text {
+  var body = json.object().put("route", route).put("version", version).put("points", points)
+  if issued_at is some(value) { body = body.raw("issued_at", value) }
+  body.finish()
 }
 
 pub fn post_forecast(
   feed: TestClient,
   version: Int,
-  height_m: F64,
+  points: [Point],
   route: Str = "pacific",
+  issued_at: Str? = none,
 ) -> Reply {
-  feed.post("/forecasts", forecast_json(version, height_m, route))
-}
-
-// `issued_at` is JSON, and may be of any kind.
-pub fn post_issued(
-  feed: TestClient,
-  version: Int,
-  height_m: F64,
-  issued_at: Str,
-  route: Str = "pacific",
-) -> Reply {
-  rest = forecast_json(version, height_m, route).trim_prefix("\{")
-  feed.post("/forecasts", "\{\"issued_at\":{issued_at},{rest}")
-}
-
-pub fn post_points(feed: TestClient, version: Int, points: [Point], route: Str = "pacific") {
-  body = json.object().put("route", route).put("version", version).put("points", points)
-  expect feed.post("/forecasts", body.finish()).status() == 201
+  feed.post("/forecasts", forecast_json(version, points, route, issued_at))
 }
 
 // Returns the voyage's path.

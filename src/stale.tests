@@ -3,10 +3,9 @@ import json
 import server/scenarios { TestClient, move_clock, run_command, start, wait }
 import server/test_db
 import ./main
-import ./samples { plan_of, readme_stack }
+import ./samples { beam_sea, plan_of, readme_stack }
 import ./scenes {
-  new_feed, new_planner, new_voyage, post_forecast, post_issued, put_stow, wait_for_rechecks,
-  with_server,
+  new_feed, new_planner, new_voyage, post_forecast, put_stow, wait_for_rechecks, with_server,
 }
 
 with scenarios
@@ -29,7 +28,7 @@ test "a pass goes stale once the feed has been quiet for 24 hours" {
   with_server(() => {
     (ann, feed) = (new_planner("ann"), new_feed())
     voyage = stowed_voyage(ann)
-    _ = post_forecast(feed, 1, 1.0)
+    _ = post_forecast(feed, 1, beam_sea(1.0))
     wait_for_rechecks()
 
     move_clock(24h - 1m)
@@ -44,21 +43,21 @@ test "FORECAST_MAX_AGE_S sets the age, which only a new highest version starts a
     start(["FORECAST_MAX_AGE_S=60"])
     (ann, feed) = (new_planner("ann"), new_feed())
     voyage = stowed_voyage(ann)
-    _ = post_forecast(feed, 5, 1.0)
+    _ = post_forecast(feed, 5, beam_sea(1.0))
     wait_for_rechecks()
     expect shown(ann, voyage, "standing") == "passes"
     received_at = ann.get("{voyage}/flags").text_at("flags.forecast.received_at")
 
     wait(61s)
     expect_stale_under_5(ann, voyage, received_at)
-    expect post_forecast(feed, 5, 1.0).status() == 200
+    expect post_forecast(feed, 5, beam_sea(1.0)).status() == 200
     expect_stale_under_5(ann, voyage, received_at)
-    expect post_forecast(feed, 4, 1.0).status() == 201
+    expect post_forecast(feed, 4, beam_sea(1.0)).status() == 201
     expect_stale_under_5(ann, voyage, received_at)
     expect put_stow(ann, voyage, 2, plan_of([readme_stack()])).status() == 201
     expect_stale_under_5(ann, voyage, received_at)
 
-    _ = post_forecast(feed, 6, 1.0)
+    _ = post_forecast(feed, 6, beam_sea(1.0))
     wait_for_rechecks()
     expect shown(ann, voyage, "standing") == "passes"
     expect shown(ann, voyage, "newest_received_at") > received_at
@@ -78,7 +77,7 @@ test "an old forecast that's delivered late gives no fresh pass" {
     (ann, feed) = (new_planner("ann"), new_feed())
     voyage = stowed_voyage(ann)
     old_time = json.encode(Clock.now() - 25h)
-    expect post_issued(feed, 1, 1.0, old_time).status() == 201
+    expect post_forecast(feed, 1, beam_sea(1.0), issued_at: old_time).status() == 201
     wait_for_rechecks()
     expect shown(ann, voyage, "standing") == "stale"
     expect ann.get("{voyage}/advice").json_at("is_stale") == "true"
@@ -94,7 +93,12 @@ test "an old forecast that's delivered late gives no fresh pass" {
     ]
 
     for (version, height_m, age, standing) in later_ones {
-      expect post_issued(feed, version, height_m, json.encode(Clock.now() - age)).status() == 201
+      expect post_forecast(
+        feed,
+        version,
+        beam_sea(height_m),
+        issued_at: json.encode(Clock.now() - age),
+      ).status() == 201
       wait_for_rechecks()
       expect shown(ann, voyage, "standing") == standing
       expect ann.get("{voyage}/advice").json_at("is_stale") == "{standing != "passes"}"
@@ -109,7 +113,7 @@ test "an issued_at that's ahead of its receipt earns no more time than none does
     (ann, feed) = (new_planner("ann"), new_feed())
     voyage = stowed_voyage(ann)
     issued_at: Text = if is_dated { json.encode(Clock.now() + 1h) } else { "null" }
-    expect post_issued(feed, 1, 1.0, issued_at).status() == 201
+    expect post_forecast(feed, 1, beam_sea(1.0), issued_at: issued_at).status() == 201
     wait_for_rechecks()
     expect shown(ann, voyage, "standing") == "passes"
     expect ann.get("{voyage}/flags").json_at("newest_issued_at") == issued_at
@@ -128,7 +132,7 @@ test "a voyage that has no forecast, or is flagged, stays so past the allowed ag
     expect shown(ann, voyage, "standing") == "no_forecast"
     expect ann.get("{voyage}/flags").json_at("newest_received_at") == "null"
 
-    _ = post_forecast(feed, 1, 9.0)
+    _ = post_forecast(feed, 1, beam_sea(9.0))
     wait(61s)
     expect shown(ann, voyage, "standing") == "flagged"
   })

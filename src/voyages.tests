@@ -1,5 +1,5 @@
 import server/scenarios { anonymous }
-import ./samples { two_stacks }
+import ./samples { beam_sea, two_stacks }
 import ./scenes {
   new_feed, new_planner, new_voyage, post_forecast, put_stow, wait_for_rechecks, with_server,
 }
@@ -22,11 +22,11 @@ test "a closed voyage keeps its results, and gets no more stows or rechecks" {
     (ann, feed) = (new_planner("ann"), new_feed())
     voyage = new_voyage(ann, "Aurora")
     _ = put_stow(ann, voyage, 1, two_stacks())
-    _ = post_forecast(feed, 1, 9.0)
+    _ = post_forecast(feed, 1, beam_sea(9.0))
     for _ in 0..2 { expect ann.post("{voyage}/close", "").status() == 204 }
     expect ann.post("/voyages/99/close", "").status() == 404
 
-    expect post_forecast(feed, 2, 1.0).int_at("rechecks_scheduled") == 0
+    expect post_forecast(feed, 2, beam_sea(1.0)).int_at("rechecks_scheduled") == 0
     expect put_stow(ann, voyage, 2, two_stacks()).status() == 409
     wait_for_rechecks()
     seen = ann.get("{voyage}/flags")
