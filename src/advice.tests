@@ -1,11 +1,10 @@
 import json
 import server/scenarios { TestClient, set_peer, start, wait }
-import ./orders { stormy_voyage, verdict }
 import ./plan { Passage }
 import ./samples { beam_sea, order, plan_of, readme_plan, safe_passage, stack, three_points }
 import ./scenes {
   answer_in, new_feed, new_planner, new_voyage, post_forecast, put_passage, put_stow,
-  stored_rechecks, with_server,
+  stored_rechecks, stormy_voyage, verdict, with_server,
 }
 
 with scenarios
@@ -27,7 +26,7 @@ test "advice saves nothing, and following it clears the flag" {
     advice = ann.get("{voyage}/advice")
     expect advice.body
       == `{"revision":1,"version":1,"is_stale":false,"waypoints":` + usual_waypoints(1) + "}"
-    expect stored_rechecks() == ["1/1@1"]
+    expect stored_rechecks() == ["1/1@1 on pacific"]
 
     advised = List.filled_by(
       3,

@@ -7,81 +7,83 @@ import server/jobs_sql
 import server/members_sql
 import server/session_sql
 
+pub const first_release: List<db.Step> = [
+  // Another app has another id, so neither starts on the other's database. Only change it if you
+  // copy this project to begin a new app.
+  db.app_id("1138aa8d41634d9a"),
+  idempotency_sql.create_table,
+  members_sql.create_table,
+  session_sql.create_table,
+  api_keys_sql.create_table,
+  db.step(
+    "create_voyage",
+    """
+      create table voyage (
+        id bigserial primary key,
+        name text not null,
+        route text not null,
+        is_open boolean not null default true);
+      create unique index open_voyage_by_name on voyage (name) where is_open
+      """,
+  ),
+  db.step(
+    "create_forecast",
+    """
+      create table forecast (
+        id bigserial primary key,
+        route text not null,
+        version bigint not null,
+        points jsonb not null,
+        received_at timestamptz not null default now(),
+        unique (route, version))
+      """,
+  ),
+  db_rules.on_update("forecast_is_final", "forecast", "false"),
+  db.step(
+    "create_stow",
+    """
+      create table stow (
+        id bigserial primary key,
+        voyage_id bigint not null references voyage,
+        revision bigint not null,
+        plan jsonb not null,
+        unique (voyage_id, revision));
+      alter table voyage
+        add column revision bigint,
+        add foreign key (id, revision) references stow (voyage_id, revision)
+      """,
+  ),
+  db_rules.on_update("stow_is_final", "stow", "false"),
+  jobs_sql.create_calls_table,
+  db.step(
+    "create_recheck",
+    """
+      create table recheck (
+        id bigserial primary key,
+        voyage_id bigint not null,
+        revision bigint not null,
+        route text not null,
+        version bigint not null,
+        checked_at timestamptz,
+        flagged_count bigint,
+        stacks jsonb,
+        foreign key (voyage_id, revision) references stow (voyage_id, revision),
+        foreign key (route, version) references forecast (route, version),
+        constraint once_per_version unique (voyage_id, revision, version),
+        constraint result_is_whole check (num_nulls(checked_at, flagged_count, stacks) in (0, 3)));
+      create index due_recheck on recheck (id) where checked_at is null;
+      create index open_voyage_by_route on voyage (route) where is_open
+      """,
+  ),
+  db_rules.on_update("result_is_final", "recheck", "old.checked_at is null"),
+]
+
 pub type Migrations {}
 
 // At startup the server runs any of these that it hasn't run before. To change a table, add a step
 // at the end, and never edit one that has run.
 pub Migrations is db.Schema {
-  steps = [
-    // Another app has another id, so neither starts on the other's database. Only change it if you
-    // copy this project to begin a new app.
-    db.app_id("1138aa8d41634d9a"),
-    idempotency_sql.create_table,
-    members_sql.create_table,
-    session_sql.create_table,
-    api_keys_sql.create_table,
-    db.step(
-      "create_voyage",
-      """
-        create table voyage (
-          id bigserial primary key,
-          name text not null,
-          route text not null,
-          is_open boolean not null default true);
-        create unique index open_voyage_by_name on voyage (name) where is_open
-        """,
-    ),
-    db.step(
-      "create_forecast",
-      """
-        create table forecast (
-          id bigserial primary key,
-          route text not null,
-          version bigint not null,
-          points jsonb not null,
-          received_at timestamptz not null default now(),
-          unique (route, version))
-        """,
-    ),
-    db_rules.on_update("forecast_is_final", "forecast", "false"),
-    db.step(
-      "create_stow",
-      """
-        create table stow (
-          id bigserial primary key,
-          voyage_id bigint not null references voyage,
-          revision bigint not null,
-          plan jsonb not null,
-          unique (voyage_id, revision));
-        alter table voyage
-          add column revision bigint,
-          add foreign key (id, revision) references stow (voyage_id, revision)
-        """,
-    ),
-    db_rules.on_update("stow_is_final", "stow", "false"),
-    jobs_sql.create_calls_table,
-    db.step(
-      "create_recheck",
-      """
-        create table recheck (
-          id bigserial primary key,
-          voyage_id bigint not null,
-          revision bigint not null,
-          route text not null,
-          version bigint not null,
-          checked_at timestamptz,
-          flagged_count bigint,
-          stacks jsonb,
-          foreign key (voyage_id, revision) references stow (voyage_id, revision),
-          foreign key (route, version) references forecast (route, version),
-          constraint once_per_version unique (voyage_id, revision, version),
-          constraint result_is_whole check (num_nulls(checked_at, flagged_count, stacks) in (0, 3)));
-        create index due_recheck on recheck (id) where checked_at is null;
-        create index open_voyage_by_route on voyage (route) where is_open
-        """,
-    ),
-    db_rules.on_update("result_is_final", "recheck", "old.checked_at is null"),
-
+  steps = first_release + [
     // The steps that are `ignorable` add rules that the builds before them already kept.
 
     // A row that could be deleted could be added again, and so be changed or rechecked after all.

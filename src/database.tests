@@ -3,10 +3,10 @@ import sql { Statement }
 import server/db { Db }
 import server/scenarios { kill }
 import server/test_db
-import ./main
 import ./samples { beam_sea, two_stacks }
 import ./scenes {
-  new_feed, new_planner, new_voyage, post_forecast, put_stow, wait_for_rechecks, with_server,
+  new_feed, new_planner, new_voyage, post_forecast, put_stow, wait_for_rechecks, with_first_release,
+  with_server,
 }
 
 with scenarios
@@ -318,10 +318,9 @@ test "the rules can be added to the first release's rows, and its due recheck st
       values (1, 1, 'pacific', 1, now(), 0, '[]'), (1, 2, 'pacific', 1, null, null, null)
     `
 
-  first_release = Migrations.steps[..13]
-  test_db.run(main.main, first_release, settings: scenes.settings, inserts: [rows], () => {
+  with_first_release(rows, () => {
     wait_for_rechecks()
-    expect scenes.stored_rechecks() == ["1/1@1", "1/2@1"]
+    expect scenes.stored_rechecks() == ["1/1@1 on pacific", "1/2@1 on pacific"]
     expect_refused("recheck_is_kept", ["delete from recheck"])
   })
 }

@@ -1,11 +1,10 @@
 import json
 import server/scenarios { anonymous }
 import server/test_db
-import ./database
-import ./main
 import ./samples { beam_sea }
 import ./scenes {
-  answer_in, forecast_json, logged_in, new_feed, new_planner, point_json, with_server,
+  answer_in, forecast_json, logged_in, new_feed, new_planner, point_json, with_first_release,
+  with_server,
 }
 
 with scenarios
@@ -148,8 +147,7 @@ test "a forecast from before issued_at reads back with none, and may be sent aga
       '[{"waypoint":"dateline","wave_height_m":2,"wave_period_s":12,"wave_heading_deg":90}]')
     `
 
-  first_release = database.Migrations.steps[..13]
-  test_db.run(main.main, first_release, settings: scenes.settings, inserts: [rows], () => {
+  with_first_release(rows, () => {
     ann = new_planner("ann")
     _ = scenes.put_stow(ann, "/voyages/1", 1, samples.readme_plan())
     scenes.wait_for_rechecks()

@@ -1,9 +1,8 @@
 // A load balancer asks `GET /healthz` whether to send a replica any requests.
 import tasks
 import server/scenarios { PeerResponse, anonymous, becomes_true, set_peer, wait }
-import ./orders { stormy_voyage }
 import ./samples { beam_sea }
-import ./scenes { new_feed, new_planner, post_forecast, with_server }
+import ./scenes { new_feed, new_planner, post_forecast, stormy_voyage, with_server }
 
 with scenarios
 

@@ -1,14 +1,11 @@
 // What a planner sees of a stack whose corner lifts.
 import json
 import sql
-import server/db { Schema }
-import server/scenarios { TestClient }
-import server/test_db
-import ./database
-import ./main
+import server/scenarios
 import ./samples { light_stack, plan_of, point }
 import ./scenes {
-  new_feed, new_planner, new_voyage, post_forecast, put_stow, wait_for_rechecks, with_server,
+  new_feed, new_planner, new_voyage, post_forecast, put_stow, wait_for_rechecks, with_first_release,
+  with_server,
 }
 import ./sea { Point }
 
@@ -93,8 +90,7 @@ const old_rows: Sql = `
   `
 
 test "a result from before lift was checked reads back with no figure, and isn't run again" {
-  first_release = database.Migrations.steps[..13]
-  test_db.run(main.main, first_release, settings: scenes.settings, inserts: [old_rows], () => {
+  with_first_release(old_rows, () => {
     (ann, feed, voyage) = (new_planner("ann"), new_feed(), "/voyages/1")
     expect put_stow(ann, voyage, 1, plan_of([light_stack()])).status() == 204
     expect not ann.get("{voyage}/stows/1").contains("lift")

@@ -3,12 +3,11 @@
 import json
 import time
 import server/scenarios { Reply, TestClient, kill, move_clock, start }
-import server/test_db
 import ./plan { Passage, Plan }
 import ./samples { beam_sea, lashing, order, plan_of, stack }
 import ./scenes {
   new_feed, new_planner, new_voyage, post_forecast, put_passage, put_route, put_stow,
-  wait_for_rechecks, with_server,
+  stored_rechecks, stored_voyages, wait_for_rechecks, with_server,
 }
 
 with scenarios
@@ -198,7 +197,7 @@ fn Model.is_stale(self, newest: Forecast) -> Bool {
   @quiet_for[newest.route] > 24h or (newest.issue is some(issue) and @elapsed - issue.time > 24h)
 }
 
-// In the form of `stored_rows`.
+// In the forms of `stored_voyages` and `stored_rechecks`.
 pub fn Model.rows(self) -> List<Text> {
   voyages = Voyage.all.map(voyage => "{voyage.id()} on {@route(voyage).name}")
   rechecks = @rechecks.map(recheck => {
@@ -206,7 +205,7 @@ pub fn Model.rows(self) -> List<Text> {
     "{stow.voyage.id()}/{stow.revision}@{forecast.version} on {forecast.route.name}"
   })
 
-  (voyages + rechecks).sorted()
+  voyages + rechecks.sorted()
 }
 
 // Both are as they'll be once every recheck has run.
@@ -228,16 +227,6 @@ fn Model.standing(self, voyage: Voyage) -> Text {
 // ## The server
 
 pub data Clients { planner: TestClient, feed: TestClient }
-
-// Each is "voyage on route", or for a recheck, "voyage/revision@version on route".
-pub fn stored_rows() -> List<Text> {
-  test_db.rows("""
-    select id || ' on ' || route from voyage
-    union all select voyage_id || '/' || revision || '@' || version || ' on ' || route from recheck
-    order by 1
-    """)
-    .map(cells => cells[0] else panic("none of those is null"))
-}
 
 // Adds each Voyage.
 pub fn set_up() -> Clients {
@@ -281,7 +270,7 @@ fn receipt_in(reply: Reply) -> Text {
 // Waits for the rechecks, and compares all that a planner sees with the model.
 pub fn Clients.expect_settles_as(self, model: Model) {
   wait_for_rechecks()
-  expect stored_rows() == model.rows()
+  expect stored_voyages() + stored_rechecks() == model.rows()
 
   listed = @planner.get("/voyages")
   for at, voyage in Voyage.all.reversed() {

@@ -1,39 +1,16 @@
 // What a planner sees of a voyage whose stow has a passage.
 import json
-import server/scenarios { TestClient }
+import server/scenarios
 import ./plan { Passage }
 import ./samples { plan_of, readme_plan, safe_passage, three_points }
 import ./scenes {
   answer_in, new_feed, new_planner, new_voyage, post_forecast, put_passage, put_stow,
-  stored_rechecks, wait_for_rechecks, with_server,
+  stored_rechecks, stormy_voyage, verdict, with_server,
 }
 
 with scenarios
 
-// Returns the path of a voyage whose first stow is README.md's, checked under `three_points`.
-pub fn stormy_voyage(planner: TestClient, feed: TestClient) -> Text {
-  voyage = new_voyage(planner, "Aurora")
-  expect put_stow(planner, voyage, 1, readme_plan()).status() == 201
-  expect post_forecast(feed, 1, three_points()).status() == 201
-  wait_for_rechecks()
-  voyage
-}
-
-// Returns the voyage's standing once its rechecks have run, and then its one stack's breaches.
-pub fn verdict(planner: TestClient, voyage: Str) -> List<Text> {
-  wait_for_rechecks()
-  seen = planner.get("{voyage}/flags")
-  var lines: List<Text> = [seen.text_at("standing")]
-  if seen.int_at("flags.stacks.size") == 0 { return lines }
-  for at in 0..seen.int_at("flags.stacks.0.breaches.size") {
-    fields = ["force", "value", "waypoint"]
-    lines.push(fields.map(field => seen.text_at("flags.stacks.0.breaches.{at}.{field}")).join(" "))
-  }
-
-  lines
-}
-
-pub const flagged_at_kuril: List<Text> = [
+const flagged_at_kuril: List<Text> = [
   "flagged",
   "racking 181 kuril",
   "corner_post 1117 kuril",
@@ -97,7 +74,7 @@ test "a passage alone is saved as the next revision, and its orders clear the fl
     expect put_stow(ann, voyage, 2, readme_plan(safe_passage())).status() == 204
     expect answer_in(put_passage(ann, voyage, 2, Passage {})) == "409 revision_taken"
     expect answer_in(put_passage(ann, voyage, 4, safe_passage())) == "409 wrong_revision"
-    expect stored_rechecks() == ["1/1@1", "1/2@1"]
+    expect stored_rechecks() == ["1/1@1 on pacific", "1/2@1 on pacific"]
 
     // The orders stand under the next version, in which the sea comes from the other side.
     var backed = three_points()

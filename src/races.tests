@@ -2,7 +2,7 @@
 import tasks
 import server/scenarios { set_peer }
 import ./model { Model, Request }
-import ./scenes { wait_for_rechecks, with_server }
+import ./scenes { stored_rechecks, stored_voyages, wait_for_rechecks, with_server }
 
 with scenarios
 
@@ -45,7 +45,7 @@ fn race(requests: [Request]) {
     })
 
     set_peer("sql", :ok)
-    after = in_some_order(before, answered, model.stored_rows())
+    after = in_some_order(before, answered, stored_voyages() + stored_rechecks())
     expect after is not none
     if after is some(settled) { clients.expect_settles_as(settled) }
   })

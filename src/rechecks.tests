@@ -22,7 +22,7 @@ test "a forecast has the latest stow of each voyage on its route rechecked, once
     expect post_forecast(feed, 7, beam_sea(9.0)).int_at("rechecks_scheduled") == 0
     wait_for_rechecks()
     expect post_forecast(feed, 7, beam_sea(9.0)).int_at("rechecks_scheduled") == 0
-    expect stored_rechecks() == ["1/1@7", "2/2@7"]
+    expect stored_rechecks() == ["1/1@7 on pacific", "2/2@7 on pacific"]
     expect test_db.rows("select 1 from recheck where flagged_count = 1").size == 2
   })
 }
@@ -35,7 +35,7 @@ test "a new stow is checked under the newest forecast, once" {
     _ = post_forecast(feed, 11, beam_sea(2.0), "suez")
     for revision in [1, 1, 2] { _ = put_stow(ann, voyage, revision, two_stacks()) }
     wait_for_rechecks()
-    expect stored_rechecks() == ["1/1@10", "1/2@10"]
+    expect stored_rechecks() == ["1/1@10 on pacific", "1/2@10 on pacific"]
   })
 }
 
@@ -52,7 +52,7 @@ test "a stow and a forecast that arrive together still meet, once" {
     }))
 
     expect statuses.sorted() == [200, 201, 201, 204]
-    expect stored_rechecks() == ["1/1@1"]
+    expect stored_rechecks() == ["1/1@1 on pacific"]
   })
 }
 
@@ -76,7 +76,7 @@ test "whatever fails, each version is rechecked once, and the newest is shown" {
     }
 
     wait_for_rechecks()
-    expect stored_rechecks() == ["1/1@1", "1/1@2"]
+    expect stored_rechecks() == ["1/1@1 on pacific", "1/1@2 on pacific"]
     seen = ann.get("{voyage}/flags")
     expect seen.text_at("standing") == "flagged" and seen.int_at("flags.forecast.version") == 2
   })
@@ -103,7 +103,7 @@ test "whatever fails as a stow is replaced, the voyage never passes on the old o
     expect put_stow(ann, voyage, 2, overweight).status() == if was_saved { 204 } else { 201 }
 
     wait_for_rechecks()
-    expect stored_rechecks() == ["1/1@1", "1/2@1"]
+    expect stored_rechecks() == ["1/1@1 on pacific", "1/2@1 on pacific"]
     expect ann.get("{voyage}/flags").text_at("standing") == "flagged"
   })
 }
@@ -128,7 +128,7 @@ test "whatever fails as a route is changed, the voyage never passes on the old o
     expect put_route(ann, voyage, "pacific", "suez").status() == 204
 
     wait_for_rechecks()
-    expect stored_rechecks() == ["1/1@1", "1/1@1"]
+    expect stored_rechecks() == ["1/1@1 on pacific", "1/1@1 on suez"]
     expect ann.get("{voyage}/flags").text_at("standing") == "flagged"
   })
 }
@@ -144,7 +144,7 @@ test "a recheck that's due when the server dies is run after it starts again" {
 
     start([])
     wait_for_rechecks()
-    expect stored_rechecks() == ["1/1@1"]
+    expect stored_rechecks() == ["1/1@1 on pacific"]
     expect ann.get("{voyage}/flags").text_at("standing") == "flagged"
   })
 }

@@ -1,13 +1,12 @@
 // What a planner sees of a voyage whose route is changed.
 import json
 import server/scenarios { TestClient, anonymous }
-import ./orders { verdict }
 import ./plan { Passage }
 import ./samples { beam_sea, order, readme_plan }
 import ./sea { Point }
 import ./scenes {
   answer_in, new_feed, new_planner, new_voyage, post_forecast, put_passage, put_route, put_stow,
-  stored_rechecks, wait_for_rechecks, with_server,
+  stored_rechecks, stowed_voyage, verdict, wait_for_rechecks, with_server,
 }
 
 with scenarios
@@ -15,13 +14,6 @@ with scenarios
 const storm: List<Point> = beam_sea(9.0, "aleutians")
 const calm: List<Point> = beam_sea(1.0, "aleutians")
 const flagged: List<Text> = ["flagged", "corner_post 1018 aleutians", "lift 329 aleutians"]
-
-// Stows README.md's stack, and returns the voyage's path.
-fn stowed_voyage(planner: TestClient, name: Str, route: Str) -> Text {
-  voyage = new_voyage(planner, name, route)
-  expect put_stow(planner, voyage, 1, readme_plan()).status() == 201
-  voyage
-}
 
 fn settled_standing(planner: TestClient, voyage: Str) -> Text {
   wait_for_rechecks()
@@ -32,7 +24,7 @@ test "a voyage whose route is corrected goes by the forecast that's already ther
   with_server(() => {
     (ann, feed) = (new_planner("ann"), new_feed())
     expect post_forecast(feed, 1, storm, "north-pacific").status() == 201
-    voyage = stowed_voyage(ann, "Aurora", "north-pacfic")
+    voyage = stowed_voyage(ann, readme_plan(), "Aurora", "north-pacfic")
     expect settled_standing(ann, voyage) == "no_forecast"
 
     expect put_route(ann, voyage, "north-pacfic", "north-pacific").status() == 204
@@ -48,7 +40,8 @@ test "a voyage whose route is corrected goes by the forecast that's already ther
 
     // The same change again does nothing.
     expect put_route(ann, voyage, "north-pacfic", "north-pacific").status() == 204
-    expect ann.get("{voyage}/flags").body == seen.body and stored_rechecks() == ["1/1@1"]
+    expect ann.get("{voyage}/flags").body == seen.body
+    expect stored_rechecks() == ["1/1@1 on north-pacific"]
     expect put_stow(ann, voyage, 2, readme_plan()).status() == 201
   })
 }
@@ -56,8 +49,8 @@ test "a voyage whose route is corrected goes by the forecast that's already ther
 test "a voyage that's sent another way keeps its history, and leaves the other voyage behind" {
   with_server(() => {
     (ann, feed) = (new_planner("ann"), new_feed())
-    aurora = stowed_voyage(ann, "Aurora", "north-pacific")
-    borealis = stowed_voyage(ann, "Borealis", "north-pacific")
+    aurora = stowed_voyage(ann, readme_plan(), "Aurora", "north-pacific")
+    borealis = stowed_voyage(ann, readme_plan(), "Borealis", "north-pacific")
     expect post_forecast(feed, 1, storm, "north-pacific").status() == 201
     expect post_forecast(feed, 5, calm, "south-pacific").status() == 201
     expect verdict(ann, aurora) == flagged and verdict(ann, borealis) == flagged
@@ -93,7 +86,7 @@ test "a route can be changed before there's a stow, or to one that has no foreca
     _ = put_stow(ann, aurora, 1, readme_plan())
     expect verdict(ann, aurora) == flagged
 
-    borealis = stowed_voyage(ann, "Borealis", "north-pacfic")
+    borealis = stowed_voyage(ann, readme_plan(), "Borealis", "north-pacfic")
     expect put_route(ann, borealis, "north-pacfic", "indian").status() == 204
     expect settled_standing(ann, borealis) == "no_forecast"
     expect post_forecast(feed, 1, calm, "indian").int_at("rechecks_scheduled") == 1
@@ -104,7 +97,7 @@ test "a route can be changed before there's a stow, or to one that has no foreca
 test "a change of route needs a planner, good names and an open voyage" {
   with_server(() => {
     (ann, feed) = (new_planner("ann"), new_feed())
-    voyage = stowed_voyage(ann, "Aurora", "north-pacific")
+    voyage = stowed_voyage(ann, readme_plan(), "Aurora", "north-pacific")
     before = ann.get("{voyage}/flags")
     bad_ones = [
       `{"from": "north-pacific", "route": "North Pacific"}`,
@@ -145,7 +138,7 @@ test "a pass on the route that it left isn't shown, whichever route's version is
   version = each(1, 2, 3)
   with_server(() => {
     (ann, feed) = (new_planner("ann"), new_feed())
-    voyage = stowed_voyage(ann, "Aurora", "south-pacific")
+    voyage = stowed_voyage(ann, readme_plan(), "Aurora", "south-pacific")
     expect post_forecast(feed, 2, calm, "south-pacific").status() == 201
     expect post_forecast(feed, version, storm, "north-pacific").status() == 201
     expect verdict(ann, voyage) == ["passes"]
@@ -167,7 +160,7 @@ test "a pass on the route that it left isn't shown, whichever route's version is
 test "the list of rechecks pages through those that share a revision and a version" {
   with_server(() => {
     (ann, feed) = (new_planner("ann"), new_feed())
-    voyage = stowed_voyage(ann, "Aurora", "suez")
+    voyage = stowed_voyage(ann, readme_plan(), "Aurora", "suez")
     expect post_forecast(feed, 1, calm, "suez").status() == 201
     for (from, route) in [("suez", "baltic"), ("baltic", "indian")] {
       expect post_forecast(feed, 1, calm, route).status() == 201
@@ -198,7 +191,7 @@ test "a change of route that's sent again late, with no key, doesn't undo a coll
   with_server(() => {
     (ann, bo) = (new_planner("ann"), new_planner("bo"))
     forecast_east_and_south(new_feed())
-    voyage = stowed_voyage(ann, "Aurora", "indian")
+    voyage = stowed_voyage(ann, readme_plan(), "Aurora", "indian")
     expect put_route(ann, voyage, "indian", "east").status() == 204
     expect put_route(bo, voyage, "east", "south").status() == 204
     expect verdict(ann, voyage) == flagged_at_wp1
@@ -226,7 +219,7 @@ test "a waypoint that was passed on the old route doesn't hide a storm on the ne
   with_server(() => {
     ann = new_planner("ann")
     forecast_east_and_south(new_feed())
-    voyage = stowed_voyage(ann, "Aurora", "east")
+    voyage = stowed_voyage(ann, readme_plan(), "Aurora", "east")
     astern = Passage { passed: ["wp1"] }
     expect put_passage(ann, voyage, 2, astern).status() == 201
     expect verdict(ann, voyage) == ["passes"]
@@ -235,7 +228,8 @@ test "a waypoint that was passed on the old route doesn't hide a storm on the ne
     refused = put_route(ann, voyage, "east", "south")
     expect answer_in(refused) == "409 has_passage"
     expect refused.text_at("error").contains("Save an empty passage first")
-    expect ann.get("{voyage}/flags").body == before.body and stored_rechecks() == ["1/1@1", "1/2@1"]
+    expect ann.get("{voyage}/flags").body == before.body
+    expect stored_rechecks() == ["1/1@1 on east", "1/2@1 on east"]
 
     expect put_passage(ann, voyage, 3, Passage {}).status() == 201
     expect put_route(ann, voyage, "east", "south").status() == 204
@@ -266,7 +260,7 @@ test "a passage that names any waypoint stops a change of route, however it was 
   with_server(() => {
     ann = new_planner("ann")
     forecast_east_and_south(new_feed())
-    voyage = stowed_voyage(ann, "Aurora", "east")
+    voyage = stowed_voyage(ann, readme_plan(), "Aurora", "east")
     saved = if is_in_a_whole_stow {
       put_stow(ann, voyage, 2, readme_plan(passage))
     } else {

@@ -1,21 +1,16 @@
-import server/scenarios { TestClient }
+import server/scenarios
 import ./samples { beam_sea, plan_of, stack, two_stacks }
 import ./scenes {
-  new_feed, new_planner, new_voyage, post_forecast, put_stow, wait_for_rechecks, with_server,
+  new_feed, new_planner, new_voyage, post_forecast, put_stow, stowed_voyage, wait_for_rechecks,
+  with_server,
 }
 
 with scenarios
 
-fn stowed_voyage(planner: TestClient) -> Text {
-  voyage = new_voyage(planner, "Aurora")
-  expect put_stow(planner, voyage, 1, two_stacks()).status() == 201
-  voyage
-}
-
 test "planners see the flagged stacks, and the forecast that flagged them" {
   with_server(() => {
     (ann, feed) = (new_planner("ann"), new_feed())
-    voyage = stowed_voyage(ann)
+    voyage = stowed_voyage(ann, two_stacks())
     _ = post_forecast(feed, 7, beam_sea(9.0))
     wait_for_rechecks()
 
@@ -43,7 +38,7 @@ test "planners see the flagged stacks, and the forecast that flagged them" {
 test "a version that comes late is rechecked, but a newer one's result stays" {
   with_server(() => {
     (ann, feed) = (new_planner("ann"), new_feed())
-    voyage = stowed_voyage(ann)
+    voyage = stowed_voyage(ann, two_stacks())
     for (version, height_m) in [(10, 9.0), (9, 1.0)] {
       _ = post_forecast(feed, version, beam_sea(height_m))
       wait_for_rechecks()

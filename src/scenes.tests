@@ -1,19 +1,29 @@
 // Steps that the scenes share. A scene runs the real server beside an empty database, on a
 // simulated network and clock.
 import json
-import server/db { Schema }
+import sql
 import server/scenarios { Reply, TestClient, anonymous, as_user, becomes_true, start }
 import server/test_db
 import ./database
 import ./main
 import ./plan { Passage, Plan }
+import ./samples
 import ./sea { Point }
+
+// ## The server
 
 pub const settings: [Str] = ["ADMIN_NAME=admin", "ADMIN_PASSWORD=the password of admin"]
 
 pub fn with_server(scene: fn()) {
   test_db.run(main.main, database.Migrations.steps, settings: settings, scene)
 }
+
+// The database begins as the first release left it, with these rows, and the server migrates it.
+pub fn with_first_release(rows: Sql, scene: fn()) {
+  test_db.run(main.main, database.first_release, settings: settings, inserts: [rows], scene)
+}
+
+// ## Callers
 
 pub fn password_of(name: Str) -> Text { "the password of {name}" }
 
@@ -44,6 +54,8 @@ pub fn new_feed() -> TestClient {
   key = logged_in("admin").post("/feed-keys", key_body("admin")).text_at("key")
   as_user("feed").with_header("authorization", "Bearer {key}")
 }
+
+// ## Forecasts
 
 pub fn point_json(waypoint: Str, height_m: F64) -> Text {
   json.object()
@@ -76,10 +88,32 @@ pub fn post_forecast(
   feed.post("/forecasts", forecast_json(version, points, route, issued_at))
 }
 
+// ## Voyages
+
 // Returns the voyage's path.
 pub fn new_voyage(planner: TestClient, name: Str, route: Str = "pacific") -> Text {
   body = json.object().put("name", name).put("route", route).finish()
   "/voyages/{planner.post("/voyages", body).int_at("id")}"
+}
+
+// Returns the path of a new voyage, which has that stow as its revision 1.
+pub fn stowed_voyage(
+  planner: TestClient,
+  stow: Plan,
+  name: Str = "Aurora",
+  route: Str = "pacific",
+) -> Text {
+  voyage = new_voyage(planner, name, route)
+  expect put_stow(planner, voyage, 1, stow).status() == 201
+  voyage
+}
+
+// Returns the path of a voyage whose first stow is README.md's, checked under `three_points`.
+pub fn stormy_voyage(planner: TestClient, feed: TestClient) -> Text {
+  voyage = stowed_voyage(planner, samples.readme_plan())
+  expect post_forecast(feed, 1, samples.three_points()).status() == 201
+  wait_for_rechecks()
+  voyage
 }
 
 pub fn put_route(planner: TestClient, voyage: Str, from: Str, route: Str) -> Reply {
@@ -94,6 +128,8 @@ pub fn put_passage(planner: TestClient, voyage: Str, revision: Int, passage: Pas
   planner.put("{voyage}/passages/{revision}", json.encode(passage))
 }
 
+// ## What comes of them
+
 // As in "201" or "409 voyage_closed".
 pub fn answer_in(reply: Reply) -> Text {
   if reply.status() == 409 { "409 {reply.text_at("code")}" } else { "{reply.status()}" }
@@ -107,8 +143,30 @@ pub fn wait_for_rechecks() {
   )
 }
 
-// Each is "voyage/revision@version".
+// Returns the voyage's standing once its rechecks have run, and then its one stack's breaches.
+pub fn verdict(planner: TestClient, voyage: Str) -> List<Text> {
+  wait_for_rechecks()
+  seen = planner.get("{voyage}/flags")
+  var lines: List<Text> = [seen.text_at("standing")]
+  if seen.int_at("flags.stacks.size") == 0 { return lines }
+  for at in 0..seen.int_at("flags.stacks.0.breaches.size") {
+    fields = ["force", "value", "waypoint"]
+    lines.push(fields.map(field => seen.text_at("flags.stacks.0.breaches.{at}.{field}")).join(" "))
+  }
+
+  lines
+}
+
+// Each is "voyage/revision@version on route".
 pub fn stored_rechecks() -> List<Text> {
-  test_db.rows("select voyage_id || '/' || revision || '@' || version from recheck order by 1")
-    .map(cells => cells[0] else panic("none of those is null"))
+  sorted_rows(
+    "select voyage_id || '/' || revision || '@' || version || ' on ' || route from recheck"
+  )
+}
+
+// Each is "voyage on route".
+pub fn stored_voyages() -> List<Text> { sorted_rows("select id || ' on ' || route from voyage") }
+
+fn sorted_rows(query: Sql) -> List<Text> {
+  test_db.rows(query).map(cells => cells[0] else panic("none of those is null")).sorted()
 }

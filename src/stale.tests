@@ -3,19 +3,12 @@ import json
 import server/scenarios { TestClient, move_clock, run_command, start, wait }
 import server/test_db
 import ./main
-import ./samples { beam_sea, plan_of, readme_stack }
+import ./samples { beam_sea, readme_plan }
 import ./scenes {
-  new_feed, new_planner, new_voyage, post_forecast, put_stow, wait_for_rechecks, with_server,
+  new_feed, new_planner, post_forecast, put_stow, stowed_voyage, wait_for_rechecks, with_server,
 }
 
 with scenarios
-
-// Stows README.md's stack, and returns the voyage's path.
-fn stowed_voyage(planner: TestClient) -> Text {
-  voyage = new_voyage(planner, "Aurora")
-  expect put_stow(planner, voyage, 1, plan_of([readme_stack()])).status() == 201
-  voyage
-}
 
 // The list and the flags have to agree on it. The voyage is the only one.
 fn shown(planner: TestClient, voyage: Str, field: Str) -> Text {
@@ -27,7 +20,7 @@ fn shown(planner: TestClient, voyage: Str, field: Str) -> Text {
 test "a pass goes stale once the feed has been quiet for 24 hours" {
   with_server(() => {
     (ann, feed) = (new_planner("ann"), new_feed())
-    voyage = stowed_voyage(ann)
+    voyage = stowed_voyage(ann, readme_plan())
     _ = post_forecast(feed, 1, beam_sea(1.0))
     wait_for_rechecks()
 
@@ -42,7 +35,7 @@ test "FORECAST_MAX_AGE_S sets the age, which only a new highest version starts a
   with_server(() => {
     start(["FORECAST_MAX_AGE_S=60"])
     (ann, feed) = (new_planner("ann"), new_feed())
-    voyage = stowed_voyage(ann)
+    voyage = stowed_voyage(ann, readme_plan())
     _ = post_forecast(feed, 5, beam_sea(1.0))
     wait_for_rechecks()
     expect shown(ann, voyage, "standing") == "passes"
@@ -54,7 +47,7 @@ test "FORECAST_MAX_AGE_S sets the age, which only a new highest version starts a
     expect_stale_under_5(ann, voyage, received_at)
     expect post_forecast(feed, 4, beam_sea(1.0)).status() == 201
     expect_stale_under_5(ann, voyage, received_at)
-    expect put_stow(ann, voyage, 2, plan_of([readme_stack()])).status() == 201
+    expect put_stow(ann, voyage, 2, readme_plan()).status() == 201
     expect_stale_under_5(ann, voyage, received_at)
 
     _ = post_forecast(feed, 6, beam_sea(1.0))
@@ -75,7 +68,7 @@ fn expect_stale_under_5(planner: TestClient, voyage: Str, received_at: Str) {
 test "an old forecast that's delivered late gives no fresh pass" {
   with_server(() => {
     (ann, feed) = (new_planner("ann"), new_feed())
-    voyage = stowed_voyage(ann)
+    voyage = stowed_voyage(ann, readme_plan())
     old_time = json.encode(Clock.now() - 25h)
     expect post_forecast(feed, 1, beam_sea(1.0), issued_at: old_time).status() == 201
     wait_for_rechecks()
@@ -111,7 +104,7 @@ test "an issued_at that's ahead of its receipt earns no more time than none does
   with_server(() => {
     start(["FORECAST_MAX_AGE_S=60"])
     (ann, feed) = (new_planner("ann"), new_feed())
-    voyage = stowed_voyage(ann)
+    voyage = stowed_voyage(ann, readme_plan())
     issued_at: Text = if is_dated { json.encode(Clock.now() + 1h) } else { "null" }
     expect post_forecast(feed, 1, beam_sea(1.0), issued_at: issued_at).status() == 201
     wait_for_rechecks()
@@ -127,7 +120,7 @@ test "a voyage that has no forecast, or is flagged, stays so past the allowed ag
   with_server(() => {
     start(["FORECAST_MAX_AGE_S=60"])
     (ann, feed) = (new_planner("ann"), new_feed())
-    voyage = stowed_voyage(ann)
+    voyage = stowed_voyage(ann, readme_plan())
     wait(61s)
     expect shown(ann, voyage, "standing") == "no_forecast"
     expect ann.get("{voyage}/flags").json_at("newest_received_at") == "null"
