@@ -1,10 +1,10 @@
 import json
 import server/scenarios { TestClient, set_peer, start, wait }
-import ./plan { Passage }
+import ./plan { Passage, Plan, Ship }
 import ./samples { beam_sea, order, plan_of, readme_plan, safe_passage, stack, three_points }
 import ./scenes {
   answer_in, new_feed, new_planner, new_voyage, post_forecast, put_passage, put_stow,
-  stored_rechecks, stormy_voyage, verdict, with_server,
+  stored_rechecks, stormy_voyage, stowed_voyage, verdict, with_server,
 }
 
 with scenarios
@@ -64,6 +64,33 @@ test "a ship that steers east is advised to turn away from a storm's waves, from
 
     _ = put_passage(ann, voyage, 4, Passage { orders: [order("dateline", 18.0, 30)] })
     expect verdict(ann, voyage) == ["flagged", "corner_post 945 dateline", "lift 268 dateline"]
+  })
+}
+
+test "a stow that passes in a following sea can be flagged at a lower speed" {
+  with_server(() => {
+    ann = new_planner("ann")
+    faster = Plan { ..readme_plan(), ship: Ship { ..samples.ship, speed_knots: 22.0 } }
+    voyage = stowed_voyage(ann, faster)
+    _ = post_forecast(new_feed(), 1, [samples.point(9.0, 9.0, 0.0)])
+    expect verdict(ann, voyage) == ["passes"]
+    passed = ann.get("/rechecks/1")
+    expect passed.int_at("stacks.0.corner_post_kn") == 808
+      and passed.int_at("stacks.0.lift_kn") == 125
+    expect ann.get("{voyage}/advice").json_at("waypoints.0.best")
+      == `{"speed_knots":22,"turn_deg":0}`
+
+    _ = put_stow(ann, voyage, 2, readme_plan())
+    expect verdict(ann, voyage) == [
+      "flagged",
+      "racking 371 dateline",
+      "corner_post 1893 dateline",
+      "lift 1104 dateline",
+      "lashing 455 dateline",
+    ]
+    expect ann.get("{voyage}/flags").int_at("flags.stacks.0.breaches.0.tier") == 2
+    expect ann.get("{voyage}/advice").json_at("waypoints.0.best")
+      == `{"speed_knots":13,"turn_deg":0}`
   })
 }
 

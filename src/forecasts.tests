@@ -3,8 +3,8 @@ import server/scenarios { anonymous }
 import server/test_db
 import ./samples { beam_sea }
 import ./scenes {
-  answer_in, forecast_json, logged_in, new_feed, new_planner, point_json, with_first_release,
-  with_server,
+  answer_in, forecast_json, logged_in, new_feed, new_planner, point_json, refused_field,
+  stowed_voyage, verdict, with_first_release, with_server,
 }
 
 with scenarios
@@ -40,6 +40,32 @@ test "the feed is told when its version is already out of date" {
       == `{"version":10,"newest_version":10,"rechecks_scheduled":0}`
     expect scenes.post_forecast(feed, 9, beam_sea(2.0)).body
       == `{"version":9,"newest_version":10,"rechecks_scheduled":0}`
+  })
+}
+
+test "the receipt shows when no voyage goes by a storm, as under the highest version there can be" {
+  with_server(() => {
+    (ann, feed, highest) = (new_planner("ann"), new_feed(), 9_007_199_254_740_991)
+    voyage = stowed_voyage(ann, samples.readme_plan())
+    expect refused_field(scenes.post_forecast(feed, highest + 1, beam_sea(1.0))) == "version"
+    expect scenes.post_forecast(feed, highest, beam_sea(1.0)).status() == 201
+
+    hidden = scenes.post_forecast(feed, 2, beam_sea(9.0))
+    expect hidden.status() == 201 and hidden.int_at("newest_version") == highest
+    expect hidden.int_at("rechecks_scheduled") == 1
+    expect verdict(ann, voyage) == ["passes"]
+    rechecks = ann.get("{voyage}/rechecks")
+    expect rechecks.int_at("items.1.version") == 2 and rechecks.int_at("items.1.flagged_count") == 1
+
+    astray = scenes.post_forecast(feed, 1, beam_sea(9.0), "pacfic")
+    expect astray.status() == 201 and astray.int_at("rechecks_scheduled") == 0
+  })
+}
+
+test "a forecast of 201 points is refused, by name" {
+  with_server(() => {
+    points = List.filled_by(201, at => beam_sea(1.0, "wp{at}")[0])
+    expect refused_field(scenes.post_forecast(new_feed(), 1, points)) == "points"
   })
 }
 
@@ -113,7 +139,7 @@ test "an issued_at that isn't an RFC 3339 time with its offset is refused, by na
 
     for bad in bad_ones {
       refused = scenes.post_forecast(feed, 1, beam_sea(2.0), issued_at: bad)
-      expect refused.status() == 400 and refused.text_at("field") == "issued_at"
+      expect refused_field(refused) == "issued_at"
     }
 
     expect test_db.rows("select id from forecast").is_empty()

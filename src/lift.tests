@@ -2,7 +2,7 @@
 import json
 import sql
 import server/scenarios
-import ./samples { light_stack, plan_of, point }
+import ./samples { light_stack, plan_of, point, with_lift_limit }
 import ./scenes {
   new_feed, new_planner, new_voyage, post_forecast, put_stow, wait_for_rechecks, with_first_release,
   with_server,
@@ -64,10 +64,6 @@ test "a stack's own limit on lift takes the place of the usual one" {
     expect seen.text_at("standing") == "flagged"
     expect seen.json_at("flags.stacks.0.breaches") == light_stacks_breaches.replace("250", "411")
   })
-}
-
-fn with_lift_limit(stow: Str, kn: Int) -> Text {
-  stow.replace(`"corner_post_kn":848`, "\"corner_post_kn\":848,\"lift_kn\":{kn}")
 }
 
 // The light stack passed in the gale, as it was saved before lift was checked.

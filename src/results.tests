@@ -1,8 +1,8 @@
 import server/scenarios
-import ./samples { beam_sea, plan_of, stack, two_stacks }
+import ./samples { beam_sea, plan_of, readme_plan, stack, two_stacks }
 import ./scenes {
-  new_feed, new_planner, new_voyage, post_forecast, put_stow, stowed_voyage, wait_for_rechecks,
-  with_server,
+  new_feed, new_planner, new_voyage, post_forecast, put_stow, stowed_voyage, verdict,
+  wait_for_rechecks, with_server,
 }
 
 with scenarios
@@ -78,5 +78,22 @@ test "a voyage only passes on its latest stow, under its newest forecast" {
     expect changed.text_at("standing") == "rechecking" and changed.json_at("flags") == "null"
     wait_for_rechecks()
     expect ann.get("{voyage}/flags").text_at("flags.stacks.0.breaches.0.force") == "weight"
+  })
+}
+
+test "a waypoint that a later version leaves out loses its flag" {
+  with_server(() => {
+    (ann, feed) = (new_planner("ann"), new_feed())
+    voyage = stowed_voyage(ann, readme_plan())
+    _ = post_forecast(feed, 1, beam_sea(9.0, "a") + beam_sea(1.0, "b"))
+    expect verdict(ann, voyage) == ["flagged", "corner_post 1018 a", "lift 329 a"]
+    first = ann.get("/rechecks/1")
+
+    _ = post_forecast(feed, 2, beam_sea(1.0, "b"))
+    expect verdict(ann, voyage) == ["passes"]
+    expect ann.get("/rechecks/2").int_at("stacks.0.corner_post_kn") == 397
+    advice = ann.get("{voyage}/advice")
+    expect advice.int_at("waypoints.size") == 1 and advice.text_at("waypoints.0.waypoint") == "b"
+    expect first.int_at("recheck.flagged_count") == 1 and ann.get("/rechecks/1").body == first.body
   })
 }

@@ -1,4 +1,5 @@
 // A ship, stacks, plans and seas for the tests to start from.
+import json
 import ./plan {
   Bay, BoxWeight, Container, Lashing, Limits, Order, Passage, Plan, RowNumber, Ship, Speed, Stack,
   Tier, Turn,
@@ -89,6 +90,11 @@ pub fn safe_passage() -> Passage {
 
 pub fn readme_plan(take passage: Passage? = none) -> Plan {
   Plan { ..plan_of([readme_stack()]), passage }
+}
+
+// Adds a `lift_kn` to a stow's JSON, even one that no Plan would write. None is written as null.
+pub fn with_lift_limit(stow: Str, kn: Int?) -> Text {
+  stow.replace(`"corner_post_kn":848`, "\"corner_post_kn\":848,\"lift_kn\":{json.encode(kn)}")
 }
 
 pub fn is_near(found: F64, expected: F64) -> Bool {

@@ -90,10 +90,13 @@ pub fn post_forecast(
 
 // ## Voyages
 
+pub fn post_voyage(planner: TestClient, name: Str, route: Str = "pacific") -> Reply {
+  planner.post("/voyages", json.object().put("name", name).put("route", route).finish())
+}
+
 // Returns the voyage's path.
 pub fn new_voyage(planner: TestClient, name: Str, route: Str = "pacific") -> Text {
-  body = json.object().put("name", name).put("route", route).finish()
-  "/voyages/{planner.post("/voyages", body).int_at("id")}"
+  "/voyages/{post_voyage(planner, name, route).int_at("id")}"
 }
 
 // Returns the path of a new voyage, which has that stow as its revision 1.
@@ -133,6 +136,12 @@ pub fn put_passage(planner: TestClient, voyage: Str, revision: Int, passage: Pas
 // As in "201" or "409 voyage_closed".
 pub fn answer_in(reply: Reply) -> Text {
   if reply.status() == 409 { "409 {reply.text_at("code")}" } else { "{reply.status()}" }
+}
+
+// The reply has to be a 400.
+pub fn refused_field(reply: Reply) -> Text {
+  expect reply.status() == 400
+  reply.text_at("field")
 }
 
 // Long enough for another replica to take over from one that has died.

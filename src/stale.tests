@@ -131,6 +131,20 @@ test "a voyage that has no forecast, or is flagged, stays so past the allowed ag
   })
 }
 
+test "a whole number of seconds may be written with a point or an exponent" {
+  age = each("6e0", "6.0")
+  with_server(() => {
+    start(["FORECAST_MAX_AGE_S={age}"])
+    (ann, feed) = (new_planner("ann"), new_feed())
+    voyage = stowed_voyage(ann, readme_plan())
+    _ = post_forecast(feed, 1, beam_sea(1.0))
+    wait_for_rechecks()
+    expect shown(ann, voyage, "standing") == "passes"
+    wait(7s)
+    expect shown(ann, voyage, "standing") == "stale"
+  })
+}
+
 test "the service doesn't start with an age that isn't a whole number of seconds, at least 1" {
   age = each("0", "-1", "1.5", "60s", "soon", "")
   test_db.run(main.main, [], autostart: false, settings: scenes.settings, () => {

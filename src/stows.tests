@@ -1,7 +1,7 @@
 import tasks
 import server/scenarios
-import ./samples { plan_of, stack, two_stacks }
-import ./scenes { new_planner, new_voyage, put_stow, with_server }
+import ./samples { plan_of, readme_plan, stack, two_stacks, with_lift_limit }
+import ./scenes { answer_in, new_planner, new_voyage, put_stow, refused_field, with_server }
 
 with scenarios
 
@@ -58,6 +58,58 @@ test "a plan that makes no sense is refused" {
     }
 
     expect ann.put("{voyage}/stows/1", good).status() == 201
+  })
+}
+
+test "a stow that's past a limit is refused, by the name of its field" {
+  with_server(() => {
+    ann = new_planner("ann")
+    (voyage, stow) = (new_voyage(ann, "Aurora"), json.encode(readme_plan()))
+    parsed = json.parse(stow)
+    bay = parsed.at("bays").item(0)
+    tower = bay.at("stacks").item(0)
+    lashing = tower.at("lashings").item(0)
+    bays = List.filled_by(101, at => bay.json().replace(`"number":14`, "\"number\":{at}"))
+    stacks = List.filled_by(41, at => tower.json().replace(`"row":2`, "\"row\":{at}"))
+    mistakes: [(Text, Text, Text)] = [
+      ("bays", bay.json(), bays.join(",")),
+      ("bays[0].stacks", tower.json(), stacks.join(",")),
+      ("bays[0].stacks[0].lashings", lashing.json(), List.filled(9, lashing.json()).join(",")),
+      ("bays[0].stacks[0].base_m", `"base_m":18`, `"base_m":-5`),
+    ]
+
+    for (field, right, wrong) in mistakes {
+      expect refused_field(ann.put("{voyage}/stows/1", stow.replace(right, wrong))) == field
+    }
+
+    expect ann.get("{voyage}/flags").text_at("standing") == "no_stow"
+  })
+}
+
+test "a stow's request may be 16 MiB, and no more" {
+  with_server(() => {
+    ann = new_planner("ann")
+    (voyage, stow) = (new_voyage(ann, "Aurora"), json.encode(readme_plan()))
+    expect ann.put("{voyage}/stows/1", stow.pad_end(16_777_217)).status() == 413
+    expect ann.put("{voyage}/stows/1", stow.pad_end(16_777_216)).status() == 201
+  })
+}
+
+test "what's sent as null reads back as left out, and isn't the same as its usual value" {
+  with_server(() => {
+    ann = new_planner("ann")
+    (voyage, stow) = (new_voyage(ann, "Aurora"), json.encode(readme_plan()))
+    first = "{voyage}/stows/1"
+    expect ann.put(first, with_lift_limit(stow, none)).status() == 201
+    expect ann.get(first).body == stow and not stow.contains("lift_kn")
+    expect ann.put(first, stow).status() == 204
+    expect answer_in(ann.put(first, with_lift_limit(stow, 250))) == "409 revision_taken"
+
+    second = "{voyage}/passages/2"
+    expect ann.put(second, `{"passed": null}`).status() == 201
+    expect ann.get("{voyage}/stows/2").json_at("passage") == `{}`
+    expect ann.put(second, `{}`).status() == 204
+    expect answer_in(ann.put(second, `{"passed": []}`)) == "409 revision_taken"
   })
 }
 

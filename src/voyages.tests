@@ -1,7 +1,8 @@
 import server/scenarios { anonymous }
 import ./samples { beam_sea, two_stacks }
 import ./scenes {
-  new_feed, new_planner, new_voyage, post_forecast, put_stow, wait_for_rechecks, with_server,
+  answer_in, new_feed, new_planner, new_voyage, post_forecast, post_voyage, put_stow, refused_field,
+  wait_for_rechecks, with_server,
 }
 
 with scenarios
@@ -14,6 +15,19 @@ test "a voyage needs a name of its own and a route in lower case" {
     expect ann.post("/voyages", voyage).status() == 409
     expect ann.post("/voyages", `{"name":"Borealis 3E","route":"Suez"}`).status() == 400
     expect ann.post("/voyages", `{"name":" ","route":"suez"}`).status() == 400
+  })
+}
+
+test "names are compared exactly, and a name or a route has at most 100 characters" {
+  with_server(() => {
+    ann = new_planner("ann")
+    for name in ["Aurora", "aurora", "Aurora "] { expect post_voyage(ann, name).status() == 201 }
+    expect answer_in(post_voyage(ann, "Aurora")) == "409 name_taken"
+
+    expect post_voyage(ann, "é".repeat(100)).status() == 201
+    expect refused_field(post_voyage(ann, "é".repeat(101))) == "name"
+    expect post_voyage(ann, "Borealis", "a".repeat(100)).status() == 201
+    expect refused_field(post_voyage(ann, "Corona", "a".repeat(101))) == "route"
   })
 }
 
