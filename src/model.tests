@@ -68,8 +68,6 @@ fn plan_for(voyage: Voyage, revision: Int, load: Load) -> Plan {
   plan_of(copy stacks[..=Int(load)])
 }
 
-pub type Version = Int where 1 <= it <= 4
-
 // When a forecast says that it was issued, counting from the start of the scene.
 pub table Issue | time: Duration {
   long_before   | -30h
@@ -77,17 +75,16 @@ pub table Issue | time: Duration {
   later         | 20h
 }
 
-fn issue_json(given: Issue?) -> Text {
-  issue = given else return "null"
-  began = time.parse("2027-03-01T09:00:00Z") else panic("that's a time")
-  json.encode(began + issue.time)
-}
+// Every scene's simulated clock begins just after this (`stet doc SCENARIO-TESTS`). It's fixed
+// here, and not read from that clock, so that a repeat gives the same instant.
+const scene_start: Moment = time.parse("2027-03-01T09:00:00Z") else panic("that's a time")
+
+fn issue_json(given: Issue?) -> Text { json.encode(given.map(issue => scene_start + issue.time)) }
 
 pub type Request =
   | stow(Voyage, Int, Load)
   | passage(Voyage, Int, Course)
-  | forecast(Route, Version, Sea)
-  | dated_forecast(Route, Version, Sea, Issue)
+  | forecast(Route, Int, Sea, Issue?)
   | reroute(Voyage, from: Route, to: Route)
   | close(Voyage)
 
@@ -96,7 +93,7 @@ pub type Request =
 // `stowed_in` is the revision that its boxes were last sent in.
 data Stow { voyage: Voyage, revision: Int, load: Load, stowed_in: Int, course: Course? = none }
 
-data Forecast { route: Route, version: Int, sea: Sea, issue: Issue? = none }
+data Forecast { route: Route, version: Int, sea: Sea, issue: Issue? }
 data Recheck { stow: Stow, forecast: Forecast }
 
 pub type Model {
@@ -127,6 +124,8 @@ fn Model.next_revision(self, voyage: Voyage) -> Int {
   @stows.count(stow => stow.voyage == voyage) + 1
 }
 
+fn Model.next_version(self, route: Route) -> Int { (@newest_forecast(route)?.version else 0) + 1 }
+
 // Returns the status. A forecast that's taken also has how many rechecks it scheduled, and a change
 // of route that's refused has why.
 pub fn Model.answer(edit self, request: Request) -> Text {
@@ -137,8 +136,7 @@ pub fn Model.answer(edit self, request: Request) -> Text {
         else return "409"
       @add_stow(Stow { ..previous, revision, course })
     }
-    :forecast(route, version, sea) => @add_forecast(Forecast { route, version, sea })
-    :dated_forecast(route, version, sea, issue) => {
+    :forecast(route, version, sea, issue) => {
       @add_forecast(Forecast { route, version, sea, issue })
     }
     :reroute(voyage, from, route) => @change_route(voyage, from, route)
@@ -247,13 +245,9 @@ pub fn Clients.send(self, request: Request) -> Text {
     :passage(voyage, revision, course) => {
       "{put_passage(@planner, voyage.path(), revision, course.passage()).status()}"
     }
-    :forecast(route, version, sea) => {
-      receipt_in(post_forecast(@feed, version, beam_sea(sea.height_m), route.name))
-    }
-    :dated_forecast(route, version, sea, issue) => {
-      receipt_in(
-        post_forecast(@feed, version, beam_sea(sea.height_m), route.name, issue_json(issue))
-      )
+    :forecast(route, version, sea, issue) => {
+      issued_at = issue.map(given => issue_json(given))
+      receipt_in(post_forecast(@feed, version, beam_sea(sea.height_m), route.name, issued_at))
     }
     :reroute(voyage, from, route) => {
       scenes.answer_in(put_route(@planner, voyage.path(), from.name, route.name))
@@ -335,15 +329,17 @@ table Gap | time: Duration {
   long    | 25h
 }
 
+type Version = Int where 1 <= it <= 4
+
 type Step =
   | stow_next(Voyage, Load)
   | stow_first(Voyage, Load)  // After the first time, that's a repeat or a conflict.
   | passage_next(Voyage, Course)
   | passage_second(Voyage, Course)  // The same goes for this one.
   | advise(Voyage)
-  | forecast(Route, Version, Sea)
-  | dated_forecast(Route, Version, Sea, Issue)
-  | reroute(Voyage, Route)  // from the route that it's on
+  | forecast_next(Route, Sea, Issue?)
+  | forecast(Route, Version, Sea, Issue?)  // This one may also be late, a repeat or a conflict.
+  | reroute(Voyage, Route)                 // from the route that it's on
   | reroute_from(Voyage, Route, Route)
   | close(Voyage)
   | settle
@@ -362,8 +358,8 @@ fn compare(steps: [Step]) {
         :stow_first(voyage, load) => :stow(voyage, 1, load)
         :passage_next(voyage, course) => :passage(voyage, model.next_revision(voyage), course)
         :passage_second(voyage, course) => :passage(voyage, 2, course)
-        :forecast(route, version, sea) => :forecast(route, version, sea)
-        :dated_forecast(route, version, sea, issue) => :dated_forecast(route, version, sea, issue)
+        :forecast_next(route, sea, issue) => :forecast(route, model.next_version(route), sea, issue)
+        :forecast(route, version, sea, issue) => :forecast(route, version, sea, issue)
         :reroute(voyage, route) => :reroute(voyage, model.route(voyage), route)
         :reroute_from(voyage, from, route) => :reroute(voyage, from, route)
         :close(voyage) => :close(voyage)
@@ -413,17 +409,17 @@ test "stows and forecasts that share their numbers aren't mixed up" {
     :stow_next(:aurora, :light),
     :stow_next(:borealis, :overweight),
     :stow_next(:corona, :tall),
-    :forecast(:pacific, 2, :calm),
-    :forecast(:suez, 2, :gale),
+    :forecast(:pacific, 2, :calm, none),
+    :forecast(:suez, 2, :gale, none),
     :settle,
     :stow_next(:aurora, :tall),
-    :forecast(:pacific, 3, :gale),
-    :forecast(:suez, 4, :calm),
-    :forecast(:pacific, 1, :calm),
+    :forecast(:pacific, 3, :gale, none),
+    :forecast(:suez, 4, :calm, none),
+    :forecast(:pacific, 1, :calm, none),
     :crash,
     :settle,
     :close(:borealis),
-    :forecast(:pacific, 4, :calm),
+    :forecast(:pacific, 4, :calm, none),
     :stow_first(:aurora, :light),
     :stow_next(:corona, :overweight),
   ])
@@ -434,16 +430,16 @@ test "passages and advice aren't mixed up between voyages, revisions or routes" 
     :stow_next(:aurora, :tall),
     :stow_next(:borealis, :overweight),
     :stow_next(:corona, :tall),
-    :forecast(:pacific, 2, :gale),
-    :forecast(:suez, 3, :calm),
+    :forecast(:pacific, 2, :gale, none),
+    :forecast(:suez, 3, :calm, none),
     :passage_next(:aurora, :turned),
     :passage_next(:borealis, :passed),
     :advise(:aurora),
     :advise(:borealis),
     :settle,
     :pass_time(:long),
-    :forecast(:pacific, 1, :calm),
-    :forecast(:suez, 4, :gale),
+    :forecast(:pacific, 1, :calm, none),
+    :forecast(:suez, 4, :gale, none),
     :stow_next(:aurora, :tall),
     :passage_second(:aurora, :turned),
     :passage_next(:borealis, :turned),
@@ -456,9 +452,9 @@ test "passages and advice aren't mixed up between voyages, revisions or routes" 
 test "a voyage that leaves a route and comes back is checked once under its newest version" {
   while_away: Step = each(
     :settle,
-    :forecast(:pacific, 3, :gale),
-    :forecast(:pacific, 1, :gale),
-    :forecast(:suez, 4, :gale),
+    :forecast(:pacific, 3, :gale, none),
+    :forecast(:pacific, 1, :gale, none),
+    :forecast(:suez, 4, :gale, none),
     :stow_next(:aurora, :overweight),
     :passage_next(:aurora, :turned),
     :passage_next(:aurora, :cleared),
@@ -471,9 +467,9 @@ test "a voyage that leaves a route and comes back is checked once under its newe
     :stow_next(:aurora, :tall),
     :stow_next(:borealis, :tall),
     :stow_next(:corona, :light),
-    :forecast(:pacific, 2, :calm),
-    :forecast(:suez, 1, :calm),
-    :forecast(:suez, 2, :gale),
+    :forecast(:pacific, 2, :calm, none),
+    :forecast(:suez, 1, :calm, none),
+    :forecast(:suez, 2, :gale, none),
     :reroute(:aurora, :suez),
     :advise(:aurora),
     while_away,
@@ -487,9 +483,9 @@ test "a voyage that leaves a route and comes back is checked once under its newe
 test "a voyage only leaves the route that a change names, wherever it has got to since" {
   compare([
     :stow_next(:aurora, :tall),
-    :forecast(:pacific, 1, :calm),
-    :forecast(:suez, 1, :calm),
-    :forecast(:indian, 1, :gale),
+    :forecast(:pacific, 1, :calm, none),
+    :forecast(:suez, 1, :calm, none),
+    :forecast(:indian, 1, :gale, none),
     :reroute(:aurora, :indian),
     :reroute_from(:aurora, each(Route.all), each(Route.all)),
   ])
@@ -507,8 +503,8 @@ test "only the passage of a voyage's own latest stow keeps it on its route" {
   compare([
     :stow_next(:aurora, :tall),
     :stow_next(:borealis, :tall),
-    :forecast(:pacific, 1, :calm),
-    :forecast(:suez, 1, :gale),
+    :forecast(:pacific, 1, :calm, none),
+    :forecast(:suez, 1, :gale, none),
     :passage_next(:aurora, each(Course.all)),
     afterward,
     :reroute_from(:aurora, :indian, :suez),
@@ -520,11 +516,11 @@ test "only the passage of a voyage's own latest stow keeps it on its route" {
 // Nor do they often put each kind of write between a pass and the end of its 24 hours.
 test "only a new highest version on its own route keeps a pass fresh" {
   between: Step = each(
-    :forecast(:pacific, 3, :calm),
-    :forecast(:pacific, 2, :calm),
-    :forecast(:pacific, 2, :gale),
-    :forecast(:pacific, 1, :calm),
-    :forecast(:suez, 3, :calm),
+    :forecast(:pacific, 3, :calm, none),
+    :forecast(:pacific, 2, :calm, none),
+    :forecast(:pacific, 2, :gale, none),
+    :forecast(:pacific, 1, :calm, none),
+    :forecast(:suez, 3, :calm, none),
     :stow_next(:aurora, :light),
     :passage_next(:aurora, :turned),
     :reroute(:corona, :pacific),
@@ -534,7 +530,7 @@ test "only a new highest version on its own route keeps a pass fresh" {
   compare([
     :stow_next(:aurora, :light),
     :stow_next(:borealis, :overweight),
-    :forecast(:pacific, 2, :calm),
+    :forecast(:pacific, 2, :calm, none),
     :pass_time(:short),
     between,
     :settle,
@@ -547,10 +543,10 @@ test "a forecast goes stale 24 hours after the earlier of its issue and its rece
   compare([
     :stow_next(:aurora, :light),
     :stow_next(:borealis, :overweight),
-    :forecast(:pacific, 1, :calm),
+    :forecast(:pacific, 1, :calm, none),
     before,
-    :dated_forecast(:pacific, 3, :calm, each(Issue.all)),
-    :dated_forecast(:pacific, 2, :calm, :later),
+    :forecast(:pacific, 3, :calm, each(Issue.all)),
+    :forecast(:pacific, 2, :calm, :later),
     :advise(:aurora),
     :settle,
     afterward,
@@ -561,8 +557,8 @@ test "a forecast goes stale 24 hours after the earlier of its issue and its rece
 test "a closed voyage's result has its own forecast's issued_at, and not the newest's" {
   compare([
     :stow_next(:corona, :overweight),
-    :dated_forecast(:suez, 1, :gale, :later),
+    :forecast(:suez, 1, :gale, :later),
     :close(:corona),
-    :dated_forecast(:suez, 2, :gale, :just_before),
+    :forecast(:suez, 2, :gale, :just_before),
   ])
 }

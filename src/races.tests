@@ -33,7 +33,7 @@ fn race(requests: [Request]) {
   with_server(() => {
     clients = model.set_up()
     var before = Model()
-    for request in [Request.stow(:aurora, 1, :tall), :forecast(:pacific, 1, :calm)] {
+    for request in [Request.stow(:aurora, 1, :tall), :forecast(:pacific, 1, :calm, none)] {
       expect clients.send(request) == before.answer(request)
     }
 
@@ -52,23 +52,29 @@ fn race(requests: [Request]) {
 }
 
 test "a later revision races a new version" {
-  race([:stow(:aurora, 2, :overweight), :forecast(:pacific, 2, :gale)])
+  race([:stow(:aurora, 2, :overweight), :forecast(:pacific, 2, :gale, none)])
 }
 
-test "a closing races a new version" { race([:close(:aurora), :forecast(:pacific, 2, :gale)]) }
+test "a closing races a new version" {
+  race([:close(:aurora), :forecast(:pacific, 2, :gale, none)])
+}
 
 test "a closing races a later revision and a new version" {
-  race([:stow(:aurora, 2, :overweight), :close(:aurora), :forecast(:pacific, 2, :gale)])
+  race([:stow(:aurora, 2, :overweight), :close(:aurora), :forecast(:pacific, 2, :gale, none)])
 }
 
 test "two new versions race each other and a later revision" {
-  race([:forecast(:pacific, 3, :gale), :stow(:aurora, 2, :tall), :forecast(:pacific, 2, :calm)])
+  race([
+    :forecast(:pacific, 3, :gale, none),
+    :stow(:aurora, 2, :tall),
+    :forecast(:pacific, 2, :calm, none),
+  ])
 }
 
 test "two forecasts race for one version, and two plans for one revision" {
   race([
-    :forecast(:pacific, 2, :gale),
-    :forecast(:pacific, 2, :calm),
+    :forecast(:pacific, 2, :gale, none),
+    :forecast(:pacific, 2, :calm, none),
     :stow(:aurora, 2, :light),
     :stow(:aurora, 2, :overweight),
   ])
@@ -77,7 +83,7 @@ test "two forecasts race for one version, and two plans for one revision" {
 test "a passage races a new version, and a whole stow for the same revision" {
   race([
     :passage(:aurora, 2, :turned),
-    :forecast(:pacific, 2, :gale),
+    :forecast(:pacific, 2, :gale, none),
     :stow(:aurora, 2, :overweight),
   ])
 }
@@ -88,9 +94,9 @@ test "a passage races the stow that it follows, and a closing" {
 
 test "a change of route races a new version of each route" {
   race([
-    :forecast(:suez, 1, :gale),
+    :forecast(:suez, 1, :gale, none),
     :reroute(:aurora, :pacific, :suez),
-    :forecast(:pacific, 2, :calm),
+    :forecast(:pacific, 2, :calm, none),
   ])
 }
 
@@ -98,7 +104,7 @@ test "a change of route races a later revision, and the new route's first versio
   race([
     :reroute(:aurora, :pacific, :suez),
     :stow(:aurora, 2, :overweight),
-    :forecast(:suez, 1, :calm),
+    :forecast(:suez, 1, :calm, none),
   ])
 }
 
@@ -110,7 +116,7 @@ test "two changes of route race each other and a new version" {
   race([
     :reroute(:aurora, :pacific, :suez),
     :reroute(:aurora, :suez, :pacific),
-    :forecast(:pacific, 2, :gale),
+    :forecast(:pacific, 2, :gale, none),
   ])
 }
 
