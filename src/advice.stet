@@ -1,19 +1,16 @@
 // Advice on speed and course, for a voyage's latest stow under its route's highest version. It's
 // worked out afresh for each request, so it doesn't wait for a recheck, and saves nothing.
 import error
-import json { AsText, Json }
-import sql { Row }
+import json { Json }
 import tasks
 import server/db { Tx }
 import server/http
 import server/row
 import server/verbs { Verbs }
 import ./access { Planner }
+import ./newest
 import ./plan { Plan }
 import ./remedies { Remedy }
-import ./results
-import ./sea { Points }
-import ./standing
 import ./voyages
 
 const time_allowed = 30s
@@ -41,37 +38,18 @@ fn show_advice(_: Planner, request: http.Request, id: Int) -> Advice {
       remedies.for_stow(stow, forecast.points.value)
     })
 
-    is_stale = forecast.is_older_than(results.max_forecast_age())
-    Advice { revision, version: forecast.version, is_stale, waypoints }
+    is_stale = forecast.newest.is_older_than(newest.allowed_age())
+    Advice { revision, version: forecast.newest.version, is_stale, waypoints }
   })
 }
 
-// The last two are by the database's clock, as a standing's are.
-data Newest is Row {
-  version: Int,
-  points: AsText<Points>,
-  issued_at: Moment?,
-  received_at: Moment,
-  read_at: Moment,
-}
-
-fn Newest.is_older_than(self, max_age: Duration) -> Bool {
-  spec was_issued_earlier = @issued_at is some(issued_at) and @read_at - issued_at > max_age
-  claim result == (was_issued_earlier or @read_at - @received_at > max_age)
-
-  standing.age_at(@read_at, @issued_at, @received_at) > max_age
-}
-
-data Basis { revision: Int, plan_json: Text, forecast: Newest }
+data Basis { revision: Int, plan_json: Text, forecast: newest.WithPoints }
 
 fn basis_of(edit tx: Tx, voyage_id: Int) -> Basis {
   voyage = voyages.get(edit tx, voyage_id)
   voyage.check_is_open()
   revision = voyage.revision else fail voyages.no_stow()
-  forecast = tx.one<Newest>("""
-    select version, points, issued_at, received_at, now() as read_at from {access.forecasts()}
-    where route = {voyage.route} order by version desc limit 1
-    """)
+  forecast = tx.one<newest.WithPoints>("select * from {newest.on_route(voyage.route)}")
     else fail error.conflict("The voyage's route has no forecast.", code: "no_forecast")
 
   plan_json = row.required(tx.one<Text>("""

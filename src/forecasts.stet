@@ -9,6 +9,7 @@ import server/row
 import server/verbs { Verbs }
 import ./access
 import ./names { RouteName }
+import ./newest
 import ./rechecks
 import ./sea { Points }
 
@@ -60,10 +61,7 @@ fn post_forecast(caller: SignedIn<Text>, edit tx: Tx, new: NewForecast) -> Respo
     0
   }
 
-  newest_version = row.required(tx.one<Int>("""
-    select version from {forecasts} where route = {new.route} order by version desc limit 1
-    """))
-
+  newest_version = row.required(tx.one<Int>("select version from {newest.on_route(new.route)}"))
   receipt = Receipt { version: new.version, newest_version, rechecks_scheduled: scheduled }
   http.json(if is_new { 201 } else { 200 }, json.encode(receipt))
 }

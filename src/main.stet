@@ -16,6 +16,7 @@ import ./database
 import ./feed_keys
 import ./forecasts
 import ./health
+import ./newest
 import ./rechecks
 import ./results
 import ./stows
@@ -49,7 +50,7 @@ fn main() {
 
   // Check the settings first, since a migration can't be undone.
   http_config.validate(host)
-  freshness = results.Freshness.from_settings()
+  freshness = newest.Freshness.from_settings()
 
   // Transactions behave as if they ran one at a time, across all copies of the server. So what a
   // handler has checked is still true when it commits.

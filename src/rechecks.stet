@@ -10,6 +10,7 @@ import server/jobs
 import server/jobs_sql
 import server/row
 import ./access
+import ./newest
 import ./plan { Plan }
 import ./report { StackReport }
 import ./sea { Points }
@@ -32,8 +33,7 @@ pub fn schedule_for_forecast(edit tx: Tx, route: Str, version: Int) -> Int {
 pub fn schedule_for_stow(edit tx: Tx, route: Str, voyage_id: Int, revision: Int) {
   tx.execute("""
     insert into {access.rechecks_to_run()} (voyage_id, revision, route, version)
-    select {voyage_id}, {revision}, route, version from {access.forecasts()}
-    where route = {route} order by version desc limit 1
+    select {voyage_id}, {revision}, {route}, version from {newest.on_route(route)}
     on conflict (voyage_id, revision, version, route) do nothing
     """)
 }

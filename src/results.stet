@@ -3,13 +3,13 @@
 import error
 import format
 import json { AsText, Json }
-import settings
 import sql { Row }
 import server/db { Page, Tx }
 import server/http
 import server/owned
 import server/verbs { Verbs }
 import ./access { Planner }
+import ./newest
 import ./plan { Passage }
 import ./report { StackReport }
 import ./sea { Points }
@@ -31,28 +31,9 @@ type Paging = owned.Wanted<100>
 
 // ## Where each voyage stands
 
-// How long a pass lasts after its forecast was issued or received.
-pub data Freshness { max_age: Duration }
-
-pub fn Freshness.from_settings() -> Freshness {
-  // The library would take an empty value as unset, and so allow a longer age than may be meant.
-  if Env.get("FORECAST_MAX_AGE_S") == some("") {
-    fail settings.invalid("FORECAST_MAX_AGE_S", "it's empty, and has to be a number of seconds")
-  }
-
-  seconds = settings.int("FORECAST_MAX_AGE_S", min: 1)
-  Freshness { max_age: seconds.map(n => Duration.from_seconds(n)) else 24h }
-}
-
-pub fn max_forecast_age() -> Duration { settings.Given<Freshness>.get().max_age }
-
-// The reading and the receipt are by the database's clock, so replicas agree on a forecast's age.
 data Progress is Row {
   voyage: Voyage,
-  read_at: Moment,
-  newest_version: Int?,
-  newest_issued_at: Moment?,
-  newest_received_at: Moment?,
+  newest: newest.Joined,
   recheck_id: Int?,
   checked_version: Int?,
   flagged_count: Int?,
@@ -63,13 +44,10 @@ data Progress is Row {
 fn progress() -> sql.Rows<Progress> {
   """
     select voyage.*, latest.id as recheck_id, latest.version as checked_version,
-      latest.flagged_count, newest.version as newest_version,
-      newest.issued_at as newest_issued_at, newest.received_at as newest_received_at,
-      now() as read_at
+      latest.flagged_count, newest.*
     from {access.voyages()} left join lateral (
-      select version, issued_at, received_at from {access.forecasts()}
-      where forecast.route = voyage.route
-      order by version desc limit 1) newest on true
+      select {newest.columns} from {access.forecasts()}
+      where forecast.route = voyage.route {newest.highest_only}) newest on true
     left join lateral (
       select id, version, flagged_count from {access.rechecks()}
       where recheck.voyage_id = voyage.id and recheck.revision = voyage.revision
@@ -92,27 +70,21 @@ spec fn Progress.is_up_to_date(self) -> Bool {
   @voyage.is_open
     and @voyage.revision is not none
     and @checked_version is not none
-    and @checked_version == @newest_version
-    and @newest_received_at is not none
-}
-
-// It was neither received nor issued longer ago than that.
-spec fn Progress.is_within(self, max_age: Duration) -> Bool {
-  @newest_received_at is some(received_at)
-    and @read_at - received_at <= max_age
-    and not (@newest_issued_at is some(issued_at) and @read_at - issued_at > max_age)
+    and @checked_version == @newest.found()?.version
 }
 
 // The voyage passes, or is flagged, just when the newest version's result says so. But a pass is
 // stale once that version is too old.
 spec fn Status.is_true_of(self, found: Progress, max_age: Duration) -> Bool {
   is_clear = found.is_up_to_date() and found.flagged_count == some(0)
+  forecast = found.newest.found()
+  is_fresh = forecast is some(known) and known.is_within(max_age)
   identical(@voyage, found.voyage)
-    and @newest_version == found.newest_version
-    and @newest_issued_at == found.newest_issued_at
-    and @newest_received_at == found.newest_received_at
-    and (@standing == :passes) == (is_clear and found.is_within(max_age))
-    and (@standing == :stale) == (is_clear and not found.is_within(max_age))
+    and @newest_version == forecast?.version
+    and @newest_issued_at == forecast?.issued_at
+    and @newest_received_at == forecast?.received_at
+    and (@standing == :passes) == (is_clear and is_fresh)
+    and (@standing == :stale) == (is_clear and not is_fresh)
     and (@standing == :flagged)
       == (found.is_up_to_date() and found.flagged_count is some(count) and count != 0)
 }
@@ -123,22 +95,17 @@ fn Progress.status(self, max_age: Duration) -> Status {
   facts = standing.Facts {
     is_open: @voyage.is_open,
     has_stow: @voyage.revision is not none,
-    newest: @newest(),
+    newest: @newest.found(),
     latest: @latest(),
   }
 
   Status {
     voyage: @voyage,
     standing: standing.of(facts, max_age),
-    newest_version: @newest_version,
-    newest_issued_at: @newest_issued_at,
-    newest_received_at: @newest_received_at,
+    newest_version: facts.newest?.version,
+    newest_issued_at: facts.newest?.issued_at,
+    newest_received_at: facts.newest?.received_at,
   }
-}
-
-fn Progress.newest(self) -> standing.Newest? {
-  age = standing.age_at(@read_at, @newest_issued_at, try @newest_received_at)
-  standing.Newest { version: try @newest_version, age }
 }
 
 fn Progress.latest(self) -> standing.Latest? {
@@ -151,7 +118,7 @@ fn list_voyages(_: Planner, edit tx: Tx, filter: Filter, paging: Paging) -> Page
   claim if succeeds {
     any Tx.page<Progress>(_, _, _, _) returned found {
       result.items.size == found.items.size and every at, status in result.items {
-        any max_forecast_age() returned max_age { status.is_true_of(found.items[at], max_age) }
+        any newest.allowed_age() returned max_age { status.is_true_of(found.items[at], max_age) }
       }
     }
   }
@@ -159,7 +126,7 @@ fn list_voyages(_: Planner, edit tx: Tx, filter: Filter, paging: Paging) -> Page
   var rows = progress()
   if filter.is_open is some(is_open) { rows = rows.where("is_open = {is_open}") }
   page = tx.page<Progress>(rows, "id desc", paging.page())
-  max_age = max_forecast_age()
+  max_age = newest.allowed_age()
   Page { items: page.items.map(found => found.status(max_age)), next: page.next }
 }
 
@@ -182,7 +149,7 @@ fn show_flags(_: Planner, edit tx: Tx, id: Int) -> VoyageFlags {
   // The standing and the flags come from one and the same recheck.
   claim if succeeds {
     any Tx.find<Progress>(_, _, _) returned some(found) {
-      (any max_forecast_age() returned max_age { result.status.value.is_true_of(found, max_age) })
+      (any newest.allowed_age() returned max_age { result.status.value.is_true_of(found, max_age) })
         and match result.flags {
           some(shown) => any outcome_of(_, recheck_id) returned whole {
             found.recheck_id == some(recheck_id) and shown.has_the_flags_of(whole)
@@ -193,7 +160,7 @@ fn show_flags(_: Planner, edit tx: Tx, id: Int) -> VoyageFlags {
   }
 
   found = error.found(tx.find<Progress>(progress(), id))
-  status = format.Flat(found.status(max_forecast_age()))
+  status = format.Flat(found.status(newest.allowed_age()))
   var flags = outcome_of(edit tx, found.recheck_id else return VoyageFlags { status, flags: none })
   if edit flags.stacks is some(stacks) { stacks.retain(stack => not stack.passes) }
   VoyageFlags { status, flags }
