@@ -19,6 +19,7 @@ import ./health
 import ./newest
 import ./rechecks
 import ./results
+import ./status
 import ./stows
 import ./voyages
 
@@ -36,6 +37,7 @@ fn add_routes(edit router: http.Router<Text>) {
   forecasts.add_routes(edit router)
   health.add_routes(edit router)
   results.add_routes(edit router)
+  status.add_routes(edit router)
   stows.add_routes(edit router)
   voyages.add_routes(edit router)
   router.background(rechecks.run)
