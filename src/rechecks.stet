@@ -88,6 +88,8 @@ fn compute(due: Due) -> List<StackReport> {
   stacks
 }
 
+// `rules.result_follows_passage` refuses a result for a stow with a passage unless it sets
+// `knew_of_passages`, which keeps out those of a build that would ignore the passage.
 fn save(edit tx: Tx, found: Due?, stacks: List<StackReport>) {
   due = found else return
   tx.execute("""
