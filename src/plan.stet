@@ -46,8 +46,9 @@ pub data Stack {
 pub type WeightLimit = Int where 1 <= it <= 2_000_000
 pub type ForceLimit = Int where 1 <= it <= 10_000
 
-// Only `lift_kn` may be left out, since a guess that was too high would pass an unsafe stack. It
-// then stays out, so that a stow reads back as it was sent.
+// The first three are required, since a guess that was too high would pass an unsafe stack. Lift
+// has a usual limit, so `lift_kn` may be left out. It then stays out, and the stow reads back as
+// sent.
 pub data Limits {
   weight_kg: WeightLimit,
   racking_kn: ForceLimit,
@@ -56,7 +57,9 @@ pub data Limits {
 }
 
 // The usual rating of a twistlock, for a stack that gives no `lift_kn`.
-pub const usual_lift_kn = 250
+const usual_lift_kn = 250
+
+pub fn Limits.lift_kn_or_usual(self) -> ForceLimit { @lift_kn else usual_lift_kn }
 
 // ## Boxes and lashings
 

@@ -1,6 +1,6 @@
 // Judges each stack of a stow against its limits, at every point of a forecast that counts.
 import json { Json }
-import ./forces { Forces }
+import ./forces { Forces, Largest }
 import ./passage
 import ./plan { Bay, Plan, Stack }
 import ./sea { Points }
@@ -171,7 +171,7 @@ pub fn excess(stack: Stack, found: Forces) -> Int {
   var most = weight.value - weight.limit
   most = max(most, found.racking.kn - stack.limits.racking_kn)
   most = max(most, found.corner_post.kn - stack.limits.corner_post_kn)
-  most = max(most, found.lift.kn - (stack.limits.lift_kn else plan.usual_lift_kn))
+  most = max(most, found.lift.kn - stack.limits.lift_kn_or_usual())
   for at, lashing in stack.lashings { most = max(most, found.lashings_kn[at] - lashing.limit_kn) }
   most
 }
@@ -218,12 +218,12 @@ pub fn check_stow(stow: Plan, points: Points) -> List<StackReport> {
   counted = passage.counted_points(stow, points)
   motions = counted.map(point => passage.motion_at(stow, point))
   stow.bays.flat_map(bay => bay.stacks.map(stack => {
-    route = List.filled_by(counted.size, at => Waypoint {
-      name: counted[at].waypoint,
+    by_point = List.filled_by(counted.size, at => PointForces {
+      waypoint: counted[at].waypoint,
       forces: forces.in_stack(bay.forward_m, stack, motions[at]),
     })
 
-    report = judge(bay.number, stack, route)
+    report = judge(bay.number, stack, by_point)
     prove every breach in report.breaches {
       breach.force == :weight or any point in points {
         passage.counts(stow, points, point)
@@ -256,32 +256,35 @@ pub proof fn flags_need_an_overload(stow: Plan, points: Points) {
   claim every report in check_stow(stow, points) { report.passes }
 }
 
-// The forces in one stack at one point of the route.
-data Waypoint { name: Text, forces: Forces }
+// The forces in one stack at one point of the forecast.
+data PointForces { waypoint: Text, forces: Forces }
 
-fn judge(bay: Int, stack: Stack, route: [Waypoint]) -> StackReport {
-  require every point in route { point.forces.lashings_kn.size == stack.lashings.size }
-  proved require every point in route { point.forces.fits(stack) }
+fn judge(bay: Int, stack: Stack, by_point: [PointForces]) -> StackReport {
+  require every point in by_point { point.forces.lashings_kn.size == stack.lashings.size }
+  proved require every point in by_point { point.forces.fits(stack) }
   claim is_true_of(result, bay, stack)
-  claim every point in route { covers(result, point.forces) }
+  claim every point in by_point { covers(result, point.forces) }
 
   claim every breach in result.breaches {
-    breach.force == :weight or any point in route { is_met_at(breach, point.name, point.forces) }
+    breach.force == :weight
+      or any point in by_point { is_met_at(breach, point.waypoint, point.forces) }
   }
 
   // No force is reported that the stack doesn't meet somewhere on the route.
-  claim any point in route { point.forces.racking.kn == result.racking_kn }
-  claim any point in route { point.forces.corner_post.kn == result.corner_post_kn }
-  claim any point in route { some(point.forces.lift.kn) == result.lift_kn }
+  claim any point in by_point { point.forces.racking.kn == result.racking_kn }
+  claim any point in by_point { point.forces.corner_post.kn == result.corner_post_kn }
+  claim any point in by_point { some(point.forces.lift.kn) == result.lift_kn }
   claim every at, kn in result.lashings_kn {
-    any point in route { point.forces.lashings_kn.get(at) == some(kn) }
+    any point in by_point { point.forces.lashings_kn.get(at) == some(kn) }
   }
 
+  limits = stack.limits
   weight = weight_reading(stack)
-  racking = racking_reading(stack, route)
-  corner_post = corner_post_reading(stack, route)
-  lift = lift_reading(stack, route)
-  lashings = List.filled_by(stack.lashings.size, at => lashing_reading(stack, at, route))
+  racking = worst_reading(:racking, limits.racking_kn, by_point, found => found.racking)
+  corner_post =
+    worst_reading(:corner_post, limits.corner_post_kn, by_point, found => found.corner_post)
+  lift = worst_reading(:lift, limits.lift_kn_or_usual(), by_point, found => found.lift)
+  lashings = List.filled_by(stack.lashings.size, at => lashing_reading(stack, at, by_point))
 
   var readings: List<Reading> = [weight, racking, corner_post, lift]
   readings.extend(lashings)
@@ -304,51 +307,24 @@ fn weight_reading(stack: Stack) -> Reading {
   Reading { force: :weight, value, limit: stack.limits.weight_kg, unit: :kg }
 }
 
-fn racking_reading(stack: Stack, route: [Waypoint]) -> Reading {
-  worst = route.max_by(at => at.forces.racking.kn) else panic("a forecast has a point")
-  Reading {
-    force: :racking,
-    value: worst.forces.racking.kn,
-    limit: stack.limits.racking_kn,
-    unit: :kn,
-    tier: worst.forces.racking.tier,
-    waypoint: worst.name,
-  }
+// Reads one force where it's worst. Of points that tie, that's the first.
+fn worst_reading(
+  force: Force,
+  limit: Int,
+  by_point: [PointForces],
+  pick: fn(Forces) -> Largest,
+) -> Reading {
+  worst = by_point.max_by(point => pick(point.forces).kn) else panic("a forecast has a point")
+  Largest { kn, tier } = pick(worst.forces)
+  Reading { force, value: kn, limit, unit: :kn, tier, waypoint: worst.waypoint }
 }
 
-fn corner_post_reading(stack: Stack, route: [Waypoint]) -> Reading {
-  worst = route.max_by(at => at.forces.corner_post.kn) else panic("a forecast has a point")
-  Reading {
-    force: :corner_post,
-    value: worst.forces.corner_post.kn,
-    limit: stack.limits.corner_post_kn,
-    unit: :kn,
-    tier: worst.forces.corner_post.tier,
-    waypoint: worst.name,
-  }
-}
+fn lashing_reading(stack: Stack, at: Int, by_point: [PointForces]) -> Reading {
+  lashing = stack.lashings[at]
+  worst = worst_reading(:lashing, lashing.limit_kn, by_point, found => Largest {
+    kn: found.lashings_kn[at],
+    tier: lashing.tier,
+  })
 
-fn lift_reading(stack: Stack, route: [Waypoint]) -> Reading {
-  worst = route.max_by(at => at.forces.lift.kn) else panic("a forecast has a point")
-  Reading {
-    force: :lift,
-    value: worst.forces.lift.kn,
-    limit: stack.limits.lift_kn else plan.usual_lift_kn,
-    unit: :kn,
-    tier: worst.forces.lift.tier,
-    waypoint: worst.name,
-  }
-}
-
-fn lashing_reading(stack: Stack, lashing: Int, route: [Waypoint]) -> Reading {
-  worst = route.max_by(at => at.forces.lashings_kn[lashing]) else panic("a forecast has a point")
-  Reading {
-    force: :lashing,
-    value: worst.forces.lashings_kn[lashing],
-    limit: stack.lashings[lashing].limit_kn,
-    unit: :kn,
-    tier: stack.lashings[lashing].tier,
-    lashing,
-    waypoint: worst.name,
-  }
+  Reading { ..worst, lashing: at }
 }
