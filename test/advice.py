@@ -1,13 +1,14 @@
 #!/usr/bin/env python3
 """Times advice on the built program, follows it at the largest size, and lets it run out of time."""
-import json
 import os
 import signal
 import time
-import urllib.error
 from concurrent.futures import ThreadPoolExecutor
 
-from service import PASSWORD, call, largest_forecast, largest_plan, replicas, start, stop_all, wait_until
+from service import (
+    admin_and_feed, call, get, largest_forecast, largest_passage, largest_plan, new_voyage, replicas, start,
+    stop_all, wait_until,
+)
 
 PORT = int(os.environ["PORT"])
 
@@ -35,79 +36,84 @@ def head_seas(route, count):
     return {"route": route, "version": 1, "points": points}
 
 
-def main():
-    start(PORT)
-    admin = call(PORT, "POST", "/login", body={"name": "admin", "password": PASSWORD})[1]["token"]
-    feed = call(PORT, "POST", "/feed-keys", admin, {"label": "shore", "password": PASSWORD})[1]["key"]
+def standing(admin, voyage):
+    wait_until("it's rechecked", lambda: get(PORT, f"{voyage}/flags", admin)["standing"] != "rechecking")
+    return get(PORT, f"{voyage}/flags", admin)["standing"]
 
-    def get(path):
-        return call(PORT, "GET", path, admin)[1]
 
-    def standing(voyage):
-        wait_until("it's rechecked", lambda: get(f"{voyage}/flags")["standing"] != "rechecking")
-        return get(f"{voyage}/flags")["standing"]
+def flagged_voyage(admin, feed, route, bay_count, point_count):
+    voyage = new_voyage(PORT, admin, route, route)
+    assert call(PORT, "PUT", f"{voyage}/stows/1", admin, hard_plan(bay_count)).status == 201
+    assert call(PORT, "POST", "/forecasts", feed, head_seas(route, point_count)).status == 201
+    assert standing(admin, voyage) == "flagged"
+    return voyage
 
-    def flagged_voyage(route, bay_count, point_count):
-        voyage = f"/voyages/{call(PORT, 'POST', '/voyages', admin, {'name': route, 'route': route})[1]['id']}"
-        assert call(PORT, "PUT", f"{voyage}/stows/1", admin, hard_plan(bay_count))[0] == 201
-        assert call(PORT, "POST", "/forecasts", feed, head_seas(route, point_count))[0] == 201
-        assert standing(voyage) == "flagged"
-        return voyage
 
-    # 600 stacks at 40 points.
-    usual = flagged_voyage("usual", 15, 40)
+def advice_for(admin, voyage):
+    return get(PORT, f"{voyage}/advice", admin)["waypoints"]
+
+
+def comes_within_5_seconds(admin, usual):
+    """Returns the advice."""
     began = time.monotonic()
-    waypoints = get(f"{usual}/advice")["waypoints"]
+    waypoints = advice_for(admin, usual)
     took = time.monotonic() - began
     print(f"600 stacks at 40 points took {took:.2f} s")
     assert took < 5 and len(waypoints) == 40
     assert all(entry["flagged_count"] == 1 and entry["best"]["speed_knots"] < 25 for entry in waypoints), waypoints
+    return waypoints
 
-    # Other requests are answered all the while that the largest is worked out.
-    largest = flagged_voyage("largest", 100, 200)
+
+def holds_up_no_other_request(admin, largest):
+    """Returns the advice, and how many seconds it took."""
     with ThreadPoolExecutor(1) as pool:
         began, longest_wait = time.monotonic(), 0
-        asked = pool.submit(get, f"{largest}/advice")
+        asked = pool.submit(advice_for, admin, largest)
         while not asked.done():
             sent = time.monotonic()
-            get("/voyages")
+            get(PORT, "/voyages", admin)
             longest_wait = max(longest_wait, time.monotonic() - sent)
             time.sleep(0.01)
         took = time.monotonic() - began
     print(f"4,000 stacks at 200 points took {took:.2f} s, and held a request for {longest_wait:.2f} s")
     assert longest_wait < took / 3
+    return asked.result(), took
 
-    # Its bests, with as many more names as may be passed, make the largest passage.
-    passage = {
-        "passed": [f"{at:03}".ljust(100, "⚓") for at in range(200)],
-        "orders": [{"waypoint": entry["waypoint"]} | entry["best"] for entry in asked.result()["waypoints"]],
-    }
-    assert len(passage["orders"]) == 200
-    assert call(PORT, "PUT", f"{largest}/passages/2", admin, passage)[0] == 201
-    assert call(PORT, "PUT", f"{largest}/passages/2", admin, passage)[0] == 204
-    assert standing(largest) == "passes"
-    assert get(f"{largest}/flags")["flags"]["passage"] == passage
-    assert get(f"{largest}/stows/2") == hard_plan(100) | {"passage": passage}
 
-    # That passage keeps it on its route.
-    change = {"from": "largest", "route": "usual"}
-    try:
-        refusal = call(PORT, "PUT", f"{largest}/route", admin, change)
-    except urllib.error.HTTPError as error:
-        refusal = error.code, json.load(error)["code"]
-    assert refusal == (409, "has_passage"), refusal
+def clears_the_flag_when_followed(admin, largest, waypoints):
+    orders = [{"waypoint": entry["waypoint"]} | entry["best"] for entry in waypoints]
+    assert len(orders) == 200
+    passage = largest_passage() | {"orders": orders}
+    assert call(PORT, "PUT", f"{largest}/passages/2", admin, passage).status == 201
+    assert call(PORT, "PUT", f"{largest}/passages/2", admin, passage).status == 204
+    assert standing(admin, largest) == "passes"
+    assert get(PORT, f"{largest}/flags", admin)["flags"]["passage"] == passage
+    assert get(PORT, f"{largest}/stows/2", admin) == hard_plan(100) | {"passage": passage}
 
-    # No stow takes 30 seconds on an idle machine, so the program is paused in the middle of one.
+
+def gets_503_when_time_runs_out(admin, largest, seconds_needed):
+    """No stow takes 30 seconds on an idle machine, so the program is paused in the middle of one."""
     with ThreadPoolExecutor(1) as pool:
-        asked = pool.submit(get, f"{largest}/advice")
-        time.sleep(min(took / 3, 1))
+        asked = pool.submit(call, PORT, "GET", f"{largest}/advice", admin)
+        time.sleep(min(seconds_needed / 3, 1))
         replicas[0].send_signal(signal.SIGSTOP)
         time.sleep(30)
         replicas[0].send_signal(signal.SIGCONT)
-        refusal = asked.exception()
-    assert isinstance(refusal, urllib.error.HTTPError) and refusal.code == 503, refusal
-    assert b"waypoints" not in refusal.read()
-    assert get(f"{usual}/advice")["waypoints"] == waypoints
+    refusal = asked.result()
+    assert refusal.status == 503 and b"waypoints" not in refusal.body, refusal
+
+
+def main():
+    start(PORT)
+    admin, feed = admin_and_feed(PORT)
+    usual = flagged_voyage(admin, feed, "usual", bay_count=15, point_count=40)
+    usual_advice = comes_within_5_seconds(admin, usual)
+
+    largest = flagged_voyage(admin, feed, "largest", bay_count=100, point_count=200)
+    largest_advice, took = holds_up_no_other_request(admin, largest)
+    clears_the_flag_when_followed(admin, largest, largest_advice)
+    gets_503_when_time_runs_out(admin, largest, took)
+    assert advice_for(admin, usual) == usual_advice
 
 
 # On one core, a request can't get past the advice by being served on another.

@@ -4,11 +4,10 @@ import os
 import socket
 import threading
 import time
-import urllib.error
 import urllib.parse
 from concurrent.futures import ThreadPoolExecutor
 
-from service import PASSWORD, call, largest_forecast, largest_plan, start, stop_all
+from service import admin_and_feed, call, get, largest_forecast, largest_plan, new_voyage, start, stop_all
 
 PORT = int(os.environ["PORT"])
 
@@ -60,25 +59,22 @@ def hang_up(end):
 
 
 def health():
-    try:
-        return call(PORT, "GET", "/healthz")[0]
-    except urllib.error.HTTPError as refusal:
-        assert refusal.read() == b'{"error":"it can\'t be done now"}'
-        return refusal.code
+    reply = call(PORT, "GET", "/healthz")
+    assert reply.status == 200 or reply.body == b'{"error":"it can\'t be done now"}', reply
+    return reply.status
 
 
 def stays_well_while_busy():
-    admin = call(PORT, "POST", "/login", body={"name": "admin", "password": PASSWORD})[1]["token"]
-    feed = call(PORT, "POST", "/feed-keys", admin, {"label": "shore", "password": PASSWORD})[1]["key"]
-    voyage = f"/voyages/{call(PORT, 'POST', '/voyages', admin, {'name': 'Aurora', 'route': 'pacific'})[1]['id']}"
-    assert call(PORT, "PUT", f"{voyage}/stows/1", admin, largest_plan())[0] == 201
+    admin, feed = admin_and_feed(PORT)
+    voyage = new_voyage(PORT, admin, "Aurora", "pacific")
+    assert call(PORT, "PUT", f"{voyage}/stows/1", admin, largest_plan()).status == 201
 
     def work():
         for version in range(1, 5):
-            assert call(PORT, "POST", "/forecasts", feed, largest_forecast(version))[0] == 201
+            assert call(PORT, "POST", "/forecasts", feed, largest_forecast(version)).status == 201
         with ThreadPoolExecutor(2) as pool:
-            assert list(pool.map(lambda _: call(PORT, "GET", f"{voyage}/advice", admin)[0], range(2))) == [200] * 2
-        while not all(recheck["checked_at"] for recheck in call(PORT, "GET", f"{voyage}/rechecks", admin)[1]["items"]):
+            assert list(pool.map(lambda _: call(PORT, "GET", f"{voyage}/advice", admin).status, range(2))) == [200] * 2
+        while not all(recheck["checked_at"] for recheck in get(PORT, f"{voyage}/rechecks", admin)["items"]):
             time.sleep(0.2)
 
     with ThreadPoolExecutor(1) as pool:
@@ -92,14 +88,7 @@ def stays_well_while_busy():
     assert {status for status, _ in answers} == {200}, answers
 
 
-def main():
-    url = urllib.parse.urlsplit(os.environ["DATABASE_URL"])
-    link = Link((url.hostname, url.port))
-    relayed = f"{url.netloc.rpartition('@')[0]}@127.0.0.1:{link.listener.getsockname()[1]}"
-    os.environ["DATABASE_URL"] = url._replace(netloc=relayed).geturl()
-    start(PORT)
-    stays_well_while_busy()
-
+def follows_the_database(link):
     for state, status in [("silent", 503), ("up", 200), ("cut", 503), ("up", 200)]:
         link.become(state)
         began = time.monotonic()
@@ -108,6 +97,16 @@ def main():
         took = time.monotonic() - began
         print(f"with the link {state}, the wait for a {status} was {took:.2f} s")
         assert took < 15
+
+
+def main():
+    url = urllib.parse.urlsplit(os.environ["DATABASE_URL"])
+    link = Link((url.hostname, url.port))
+    relayed = f"{url.netloc.rpartition('@')[0]}@127.0.0.1:{link.listener.getsockname()[1]}"
+    os.environ["DATABASE_URL"] = url._replace(netloc=relayed).geturl()
+    start(PORT)
+    stays_well_while_busy()
+    follows_the_database(link)
 
 
 try:

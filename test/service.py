@@ -1,24 +1,60 @@
 """What the scripts share: a way to start and call the built program, and its largest inputs."""
+import http.client
 import json
 import os
 import subprocess
 import time
-import urllib.error
-import urllib.request
+from contextlib import closing
+from typing import NamedTuple
 
 PASSWORD = "the password of the admin"
 replicas = []
 
 
+class Reply(NamedTuple):
+    status: int
+    body: bytes
+
+    def json(self):
+        return json.loads(self.body)
+
+
 def call(port, method, path, token=None, body=None):
+    """Returns the reply, even if it's a refusal."""
     headers = {"content-type": "application/json"}
     if token:
         headers["authorization"] = f"Bearer {token}"
     data = None if body is None else json.dumps(body).encode()
-    request = urllib.request.Request(f"http://127.0.0.1:{port}{path}", data, headers, method=method)
-    with urllib.request.urlopen(request, timeout=60) as reply:
-        text = reply.read()
-        return reply.status, json.loads(text) if text.startswith(b"{") else None
+    with closing(http.client.HTTPConnection("127.0.0.1", port, timeout=60)) as connection:
+        connection.request(method, path, data, headers)
+        reply = connection.getresponse()
+        return Reply(reply.status, reply.read())
+
+
+def json_of(reply):
+    """Reads a reply that has to be a success."""
+    assert reply.status in (200, 201), reply
+    return reply.json()
+
+
+def get(port, path, token):
+    return json_of(call(port, "GET", path, token))
+
+
+def log_in(port, name):
+    return json_of(call(port, "POST", "/login", body={"name": name, "password": PASSWORD}))
+
+
+def admin_and_feed(port):
+    """Returns the first admin's token, and a new key for the feed."""
+    admin = log_in(port, "admin")["token"]
+    return admin, json_of(call(port, "POST", "/feed-keys", admin, {"label": "shore", "password": PASSWORD}))["key"]
+
+
+def new_voyage(port, admin, name, route):
+    """Returns the voyage's path."""
+    added = json_of(call(port, "POST", "/voyages", admin, {"name": name, "route": route}))
+    return f"/voyages/{added['id']}"
 
 
 def wait_until(what, holds):
@@ -30,8 +66,8 @@ def wait_until(what, holds):
 
 def is_up(port):
     try:
-        return call(port, "GET", "/healthz")[0] == 200
-    except (urllib.error.URLError, ConnectionError):
+        return call(port, "GET", "/healthz").status == 200
+    except OSError:
         return False
 
 
@@ -78,6 +114,13 @@ def largest_forecast(version):
         for at in range(200)
     ]
     return {"route": "pacific", "version": version, "points": points}
+
+
+def largest_passage():
+    return {
+        "passed": [f"{at:03}".ljust(100, "⚓") for at in range(200)],
+        "orders": [{"waypoint": f"{at:03}".ljust(100, "🌊"), "speed_knots": 16, "turn_deg": -30} for at in range(200)],
+    }
 
 
 def stop_all():
