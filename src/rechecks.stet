@@ -79,9 +79,11 @@ fn compute(due: Due) -> List<StackReport> {
     select points from {access.forecasts()} where route = {due.route} and version = {due.version}
     """))
 
+  // These two steps tell the prover which reads the claim's `stow` and `points` come from.
+  prove any db.one<AsText<Plan>>(_) returned some(found) { identical(found, stow) }
+  prove any db.one<AsText<Points>>(_) returned some(found) { identical(found, points) }
+
   // On a thread of its own, so that a large stow holds up neither requests nor the job's lease.
-  prove any db.one<AsText<Plan>>(_) returned some(a) { identical(a, stow) }
-  prove any db.one<AsText<Points>>(_) returned some(a) { identical(a, points) }
   stacks = cores.compute(() => report.check_stow(stow.value, points.value))
     else fail error.unavailable("the recheck was canceled, or found no free thread")
   prove identical(stacks, report.check_stow(stow.value, points.value))
