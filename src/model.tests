@@ -1,5 +1,6 @@
-// A plain model of the service, written from NOTES.md, for the server to be compared with. It calls
-// none of the service's code, and knows which stacks fail without working out a force.
+// A plain model of the service, written from README.md and NOTES.md, for the server to be compared
+// with. It calls none of the service's code, and knows which stacks fail without working out a
+// force.
 import json
 import time
 import server/scenarios { Reply, TestClient, kill, move_clock, start }
